@@ -1,0 +1,14 @@
+# Notes
+
+## Open questions
+- **May groups be empty at the start?** The spec names the setting but not its default. They may, as in modern logic.
+- **What counts as connecting the outer groups?** One of eight statements: all, no, some or some-not, in either direction. Opposites of groups, as in "some non-bakers are not tall", aren't part of the language, so "nothing" is right exactly when none of the eight follows.
+- **Is a weak conclusion right?** Yes. "Some" is accepted whenever it follows, even if "all" does too.
+
+## Rules that must always hold
+1. I'm told that my conclusion follows only if it's true in every world that the statements allow, and whenever it is, I'm told so.
+2. A cast that's used against me really makes both statements true and my conclusion false.
+3. "Nothing" is right only when no conclusion about the outer groups follows.
+4. The rings never call a region empty or occupied unless it has to be.
+5. I can always see whether groups may be empty, and everything on the screen obeys that setting.
+6. I'm judged on what I typed. If it's unclear, I'm asked again, and nothing is guessed.
