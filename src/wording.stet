@@ -1,0 +1,49 @@
+// Gives the groups names, and puts statements into English.
+import ./logic { Group, Statement }
+
+// A noun is given in the singular, and its plural has to be made by adding an s.
+pub type Term = noun(Text) | adjective(Text)
+
+// As in "bakers" or "tall people".
+pub fn Term.plural(self) -> Text {
+  match self {
+    :noun(word) => "{word}s"
+    :adjective(word) => "{word} people"
+  }
+}
+
+// As in "(they are) bakers" or "(they are) tall".
+pub fn Term.after_are(self) -> Text {
+  match self {
+    :noun(_) => @plural()
+    :adjective(word) => word
+  }
+}
+
+// The names of a puzzle's groups.
+pub data Topic { left: Term, middle: Term, right: Term }
+
+pub fn Topic.term(self, group: Group) -> Term {
+  match group {
+    :left => @left
+    :middle => @middle
+    :right => @right
+  }
+}
+
+// As in "some singers are tall", with no capital or full stop.
+pub fn Topic.say(self, statement: Statement) -> Text {
+  subject = @term(statement.subject).plural()
+  predicate = @term(statement.predicate).after_are()
+  match statement.form {
+    :all_are => "all {subject} are {predicate}"
+    :none_are => "no {subject} are {predicate}"
+    :some_are => "some {subject} are {predicate}"
+    :some_are_not => "some {subject} are not {predicate}"
+  }
+}
+
+pub fn capitalized(text: Str) -> Text {
+  initial = text.first_bytes(1)
+  "{initial.upper_ascii()}{text.trim_prefix(initial)}"
+}

@@ -1,0 +1,11 @@
+const topic = Topic { left: :noun("baker"), middle: :noun("singer"), right: :adjective("tall") }
+
+test "each form has its wording" {
+  expect topic.say(Statement(:all_are, :left, :middle)) == "all bakers are singers"
+  expect topic.say(Statement(:none_are, :middle, :left)) == "no singers are bakers"
+  expect topic.say(Statement(:some_are, :middle, :right)) == "some singers are tall"
+  expect topic.say(Statement(:some_are_not, :right, :left)) == "some tall people are not bakers"
+}
+
+expect capitalized("all bakers") == "All bakers"
+expect capitalized("") == ""
