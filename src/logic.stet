@@ -3,6 +3,26 @@
 // Both premises mention the middle group. The other two are the outer groups.
 pub type Group = left | middle | right
 
+// One of the eight parts that three rings cut the page into. Anyone stands in exactly one.
+pub table Region | in_left: Bool | in_middle: Bool | in_right: Bool {
+  left_only      | true          | false           | false
+  middle_only    | false         | true            | false
+  right_only     | false         | false           | true
+  left_middle    | true          | true            | false
+  middle_right   | false         | true            | true
+  left_right     | true          | false           | true
+  all_three      | true          | true            | true
+  outside        | false         | false           | false
+}
+
+pub fn Region.is_in(self, group: Group) -> Bool {
+  match group {
+    :left => @in_left
+    :middle => @in_middle
+    :right => @in_right
+  }
+}
+
 pub table Form | is_universal: Bool {
   all_are      | true
   none_are     | true
@@ -20,6 +40,29 @@ pub fn Statement.new(form: Form, subject: Group, predicate: Group) -> Statement 
 pub fn Statement.links(self, one: Group, other: Group) -> Bool {
   (@subject == one and @predicate == other) or (@subject == other and @predicate == one)
 }
+
+// Whether this is one of the regions that the statement speaks of. A universal statement says that
+// they're all empty, and any other says that someone is in one of them.
+pub fn Statement.covers(self, region: Region) -> Bool {
+  region.is_in(@subject) and region.is_in(@predicate) == (@form is :none_are | :some_are)
+}
+
+pub fn Statement.empties(self, region: Region) -> Bool { @form.is_universal and @covers(region) }
+
+// The statement that's true exactly when this one is false.
+pub fn Statement.denial(self) -> Statement {
+  form: Form = match @form {
+    :all_are => :some_are_not
+    :none_are => :some_are
+    :some_are => :none_are
+    :some_are_not => :all_are
+  }
+
+  Statement { ..self, form }
+}
+
+// "Some bakers are bakers", which says only that there are bakers.
+pub fn has_members(group: Group) -> Statement { Statement(:some_are, group, group) }
 
 // The two statements that the student is given.
 pub data Premises { first: Statement, second: Statement }
