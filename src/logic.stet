@@ -68,6 +68,18 @@ pub fn has_members(group: Group) -> Statement { Statement(:some_are, group, grou
 pub data Premises { first: Statement, second: Statement }
   where first.links(:left, :middle) and second.links(:middle, :right)
 
+// Every statement that connects the outer groups, with the strongest first.
+pub const conclusions = [
+  Statement(:all_are, :left, :right),
+  Statement(:all_are, :right, :left),
+  Statement(:none_are, :left, :right),
+  Statement(:none_are, :right, :left),
+  Statement(:some_are, :left, :right),
+  Statement(:some_are, :right, :left),
+  Statement(:some_are_not, :left, :right),
+  Statement(:some_are_not, :right, :left),
+]
+
 // The setting for whether a group may have no members.
 pub type Emptiness = may_be_empty | never_empty
 
@@ -75,5 +87,17 @@ pub fn Emptiness.other(self) -> Emptiness {
   match self {
     :may_be_empty => :never_empty
     :never_empty => :may_be_empty
+  }
+}
+
+// All that the student may assume. Judging and drawing both start from one of these.
+pub data Given { premises: Premises, emptiness: Emptiness }
+
+// The premises, followed by whatever the setting adds to them.
+pub fn Given.statements(self) -> List<Statement> {
+  Premises { first, second } = @premises
+  match @emptiness {
+    :may_be_empty => [first, second]
+    :never_empty => [first, second, has_members(:left), has_members(:middle), has_members(:right)]
   }
 }
