@@ -20,6 +20,13 @@ pub fn Term.after_are(self) -> Text {
   }
 }
 
+pub fn Term.is_called(self, name: Str) -> Bool {
+  name == @plural() or match self {
+    :noun(word) => name == word
+    :adjective(word) => name == word or name == "{word} person"
+  }
+}
+
 // The names of a puzzle's groups.
 pub data Topic { left: Term, middle: Term, right: Term }
 

@@ -1,0 +1,66 @@
+import ./logic { conclusions }
+
+const topic = Topic { left: :noun("baker"), middle: :noun("singer"), right: :adjective("tall") }
+
+// How the tutor would say back what it understood.
+fn heard(typed: Str) -> Text {
+  match read_answer(typed, topic) {
+    :conclusion(statement) => topic.say(statement)
+    :nothing => "nothing"
+  }
+}
+
+test "each conclusion is read as it's said" {
+  for conclusion in conclusions {
+    expect read_answer(topic.say(conclusion), topic) == :conclusion(conclusion)
+  }
+}
+
+test "capitals, spacing and punctuation don't matter" {
+  expect heard("  Therefore, SOME   Bakers are tall. ") == "some bakers are tall"
+  expect heard("So nothing follows!") == "nothing"
+  expect heard("Nothing") == "nothing"
+  expect heard("no conclusion") == "nothing"
+}
+
+test "everyday wordings are understood" {
+  expect heard("every baker is a tall person") == "all bakers are tall"
+  expect heard("no tall person is a baker") == "no tall people are bakers"
+  expect heard("none of the bakers are tall people") == "no bakers are tall"
+  expect heard("some tall are bakers") == "some tall people are bakers"
+  expect heard("some bakers aren't tall") == "some bakers are not tall"
+  expect heard("some baker isn’t tall") == "some bakers are not tall"
+}
+
+test "every not counts" {
+  expect heard("not all bakers are tall") == "some bakers are not tall"
+  expect heard("not all bakers are not tall") == "some bakers are tall"
+  expect heard("no bakers are not tall") == "all bakers are tall"
+  expect heard("all bakers are not tall") fails :ambiguous(:left, :right)
+  expect heard("not some bakers are tall") fails :not_a_statement
+  expect heard("some bakers are not not tall") fails :unknown_group("not tall")
+  expect heard("some not bakers are tall") fails :unknown_group("not bakers")
+}
+
+test "words that could change the meaning are never skipped" {
+  expect heard("some non-bakers are tall") fails :unknown_group("non-bakers")
+  expect heard("some bakers are tall singers") fails :unknown_group("tall singers")
+  expect heard("only bakers are tall") fails :not_a_statement
+  expect heard("nothing tall is a baker") fails :not_a_statement
+}
+
+test "a conclusion has to connect the outer groups" {
+  expect heard("all bakers are singers") fails :not_the_outer_groups
+  expect heard("all bakers are bakers") fails :not_the_outer_groups
+}
+
+test "half a statement is refused" {
+  typed = each("", ".", "not", "all", "all bakers", "all are tall", "some bakers are not")
+  expect heard(typed) fails :not_a_statement
+}
+
+test "any text is either read or refused" (before: Text, after: Text) {
+  for typed in [before, "some {before} are {after}"] {
+    _ = heard(typed) catch _ {}
+  }
+}
