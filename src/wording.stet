@@ -20,6 +20,15 @@ pub fn Term.after_are(self) -> Text {
   }
 }
 
+// As in "(she is) a baker" or "(she is) tall".
+pub fn Term.after_is(self) -> Text {
+  match self {
+    :noun(word) if word.get(0) is some('a' | 'e' | 'i' | 'o' | 'u') => "an {word}"
+    :noun(word) => "a {word}"
+    :adjective(word) => word
+  }
+}
+
 pub fn Term.is_called(self, name: Str) -> Bool {
   name == @plural() or match self {
     :noun(word) => name == word
@@ -53,4 +62,10 @@ pub fn Topic.say(self, statement: Statement) -> Text {
 pub fn capitalized(text: Str) -> Text {
   initial = text.first_bytes(1)
   "{initial.upper_ascii()}{text.trim_prefix(initial)}"
+}
+
+// As in "Ada, Bo and Cy".
+pub fn listed(names: [Text]) -> Text {
+  if names.size < 2 { return names.join("") }
+  "{names[..names.size - 1].join(", ")} and {names[names.size - 1]}"
 }

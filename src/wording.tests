@@ -9,3 +9,6 @@ test "each form has its wording" {
 
 expect capitalized("all bakers") == "All bakers"
 expect capitalized("") == ""
+expect Term.noun("actor").after_is() == "an actor"
+expect listed(["Ada"]) == "Ada"
+expect listed(["Ada", "Bo", "Cy"]) == "Ada, Bo and Cy"
