@@ -1,6 +1,6 @@
 // The state of a lesson, and what the student can do to it. This module knows nothing about the
 // screen.
-import ./course { Puzzle }
+import ./course { Puzzle, PuzzleNumber, puzzle_count }
 import ./judging { Answer, Verdict, judge }
 import ./logic { Emptiness, Given, conclusions }
 import ./reading { Problem, read_answer }
@@ -12,44 +12,63 @@ pub table Step | offset: i8 {
 
 // No verdict is stored. Each is worked out when it's needed, so none can outlive its setting.
 pub type App {
-  pub readonly emptiness: Emptiness = :may_be_empty,
+  pub readonly emptiness: Emptiness,
+  number: PuzzleNumber,
   pub draft: Text = "",
-  answer: Answer? = none,
+  // The latest answer to each puzzle that has had one.
+  answers: Map<PuzzleNumber, Answer> = Map(),
   // Why the last thing that was entered couldn't be judged.
   pub readonly problem: Problem? = none,
   // When nothing follows, the position of the conclusion whose counterexample is on show.
   pub readonly browsed: Size = 0,
 }
 
-pub fn App.new() -> App { App {} }
+pub fn App.new(number: PuzzleNumber, emptiness: Emptiness) -> App { App { number, emptiness } }
 
-pub fn App.puzzle(self) -> Puzzle { course.first_puzzle }
+pub fn App.puzzle(self) -> Puzzle { Puzzle(@number) }
 
-pub fn App.given(self) -> Given {
-  Given { premises: @puzzle().premises, emptiness: @emptiness }
-}
+pub fn App.given(self) -> Given { @puzzle().given(@emptiness) }
 
 // An earlier answer's verdict is held back while there's a problem with a later one.
 pub fn App.verdict(self) -> Verdict? {
   if @problem is not none { return none }
-  judge(try @answer, @given())
+  judge(try @answers.get(@number), @given())
 }
 
 // Whether the other setting would reverse the verdict.
 pub fn App.is_close_call(self) -> Bool {
-  answer = @answer else return false
-  other = Given { ..@given(), emptiness: @emptiness.other() }
+  answer = @answers.get(@number) else return false
+  other = @puzzle().given(@emptiness.other())
   judge(answer, @given()).is_right() != judge(answer, other).is_right()
 }
 
-// A draft that can't be read is kept, so that the student can correct it.
+pub fn App.is_solved(self) -> Bool { @verdict() is some(verdict) and verdict.is_right() }
+
+pub fn App.solved_count(self) -> Size {
+  @answers.count((number, answer) => judge(answer, Puzzle(number).given(@emptiness)).is_right())
+}
+
+// With nothing typed, this moves on from a solved puzzle. A draft that can't be read is kept, so
+// that the student can correct it.
 pub fn App.submit(edit self) {
-  if @draft.is_blank() { return }
-  @answer = read_answer(@draft, @puzzle().topic) catch problem {
+  if @draft.is_blank() {
+    if @is_solved() { @turn(:forward) }
+    return
+  }
+
+  answer = read_answer(@draft, @puzzle().topic) catch problem {
     @problem = problem
     return
   }
 
+  @answers[@number] = answer
+  @browsed = 0
+  @clear_draft()
+}
+
+// Goes to a neighboring puzzle. The first comes after the last.
+pub fn App.turn(edit self, step: Step) {
+  @number = (@number - 1 + step.offset).floor_mod(puzzle_count) + 1
   @browsed = 0
   @clear_draft()
 }

@@ -7,10 +7,16 @@ import screen_io { ScreenIo }
 import terminal
 import extra/term_ui as ui
 import ./app { App }
+import ./course { PuzzleNumber }
 import ./view
 
 // A logic tutor. Type what follows from two statements, and see it proved or refuted.
-data Options is cli.Cli {}
+data Options {
+  puzzle: PuzzleNumber = 1,  // start at this puzzle
+  never_empty: Bool,         // start with the setting that every group has a member
+}
+
+Options is cli.Cli
 
 // How long the program has to finish after a signal such as SIGTERM.
 const time_to_stop = 5s
@@ -29,8 +35,8 @@ fn run_on_screen(edit app: App) -> ui.Ending {
 }
 
 fn main() -> u8 {
-  _ = cli.read<Options>("rings") catch e { return cli.report(e) }
-  var app = App.new()
+  options = cli.read<Options>("rings") catch e { return cli.report(e) }
+  var app = App(options.puzzle, if options.never_empty { :never_empty } else { :may_be_empty })
   ending = run_on_screen(edit app) catch e {
     return io.report(1, "rings: can't use the terminal: {e}")
   }

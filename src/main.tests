@@ -19,6 +19,19 @@ test "Ctrl-Q quits, and the terminal is put back" {
   expect Stdout.out.contains("All bakers are singers.")
 }
 
+test "options choose the first puzzle and the setting" {
+  run_as_written()
+  Env.arguments = ["--puzzle", "6", "--never-empty"]
+  Stdin.after(1s, "\x11")
+  expect main() == 0
+  expect Stdout.out.contains("All giants are shy.") and Stdout.out.contains("NEVER")
+}
+
+test "a puzzle that doesn't exist is refused" {
+  Env.arguments = ["--puzzle", each("0", "65")]
+  expect main() == 2
+}
+
 test "Ctrl-C isn't a success" {
   run_as_written()
   Stdin.after(1s, "\x03")

@@ -2,7 +2,7 @@
 import extra/term_ui as ui
 import extra/tui { Style }
 import ./app { App }
-import ./course { Puzzle }
+import ./course { Puzzle, puzzle_count }
 import ./feedback { Paragraph, Tone }
 import ./logic { Emptiness }
 import ./wording { capitalized }
@@ -35,6 +35,8 @@ pub fn show(edit app: App) {
   if ui.is_pressed(:down) { app.browse(:forward) }
   if ui.is_pressed(:escape) { app.clear_draft() }
   if ui.is_pressed(:tab, help: "empty groups") { app.switch_emptiness() }
+  if ui.is_pressed(:char('n'), mods: :ctrl, help: "next") { app.turn(:forward) }
+  if ui.is_pressed(:char('p'), mods: :ctrl, help: "previous") { app.turn(:back) }
   if ui.is_pressed(:char('q'), mods: :ctrl, help: "quit") { ui.quit() }
 }
 
@@ -42,7 +44,8 @@ pub fn show(edit app: App) {
 fn header(app: App) {
   ui.row(style: Style { reverse: true }, () => {
     ui.label(" {setting_label(app.emptiness)} ", style: Style { bold: true })
-    ui.label("Three Rings of Reasoning ", align: :right, width: :fill)
+    ui.label("Three Rings of Reasoning", align: :center, width: :fill)
+    ui.label("Puzzle {app.puzzle().number}/{puzzle_count}, {app.solved_count()} solved ")
   })
 }
 
@@ -53,11 +56,15 @@ fn statements(puzzle: Puzzle) {
 }
 
 fn answer_line(edit app: App) {
+  placeholder = if app.is_solved() {
+    "press Enter for the next puzzle, or try another answer"
+  } else {
+    "type what follows, and press Enter"
+  }
+
   ui.row(gap: 1, () => {
     ui.label("So:", style: Style { bold: true })
-    if ui.text_input("answer", edit app.draft, placeholder: "type what follows, and press Enter") {
-      app.submit()
-    }
+    if ui.text_input("answer", edit app.draft, placeholder: placeholder) { app.submit() }
   })
 }
 

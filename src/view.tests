@@ -2,11 +2,13 @@
 
 const up = "\x1b[A"
 const down = "\x1b[B"
+const next = "\x0e"
+const previous = "\x10"
 const escape = "\x1b"
 
 // Returns the text on the screen after these keys are typed.
-fn screen_after(keys: Str, size: (Int, Int) = (80, 24)) -> Text {
-  var app = App.new(), session = ui.Session.new(size)
+fn screen_after(keys: Str, puzzle: course.PuzzleNumber = 1, size: (Int, Int) = (80, 24)) -> Text {
+  var app = App(puzzle, :may_be_empty), session = ui.Session.new(size)
   session.send_keys(keys, uses_alt: false)
   render(edit session, edit app)
 }
@@ -58,4 +60,39 @@ test "a slip is left to be corrected, and hides the last verdict" {
 
 test "an ambiguous answer gets a question" {
   expect screen_after("all bakers are not tall\r").contains("could mean “no bakers are tall” or")
+}
+
+test "a valid conclusion is accepted, and a mistaken nothing is told what follows" {
+  expect screen_after("all pirates are brave\r", 2).contains("✓ It follows that all pirates")
+  expect screen_after("nothing\r", 2).contains("✗ Something does follow: all pirates")
+}
+
+test "switching the setting judges the answer again" {
+  typed = "some knights are shy\r"
+  modern = screen_after(typed, 6)
+  expect modern.contains("✗") and modern.contains("0 solved") and modern.contains("no giants")
+  expect modern.contains("You'd be right if groups were never empty.")
+
+  traditional = screen_after("{typed}\t", 6)
+  expect traditional.contains("✓") and traditional.contains("1 solved")
+  expect traditional.contains("You'd be wrong if groups could be empty.")
+  expect traditional == screen_after("\t{typed}", 6)
+}
+
+test "the score follows the setting for puzzles that aren't on the screen" {
+  expect screen_after("some knights are shy\r{next}", 6).contains("Puzzle 7/64, 0 solved")
+  expect screen_after("some knights are shy\r{next}\t", 6).contains("Puzzle 7/64, 1 solved")
+}
+
+test "Enter moves on only from a solved puzzle" {
+  expect screen_after("\r").contains("Puzzle 1/64")
+  expect screen_after("all bakers are tall\r\r").contains("Puzzle 1/64")
+  expect screen_after("nothing\r\r").contains("Puzzle 2/64")
+}
+
+test "each puzzle keeps its own answer, and the course goes round" {
+  expect not screen_after("nothing\r{next}").contains("✓")
+  expect screen_after("nothing\r{down}some{next}{previous}") == screen_after("nothing\r")
+  expect screen_after(previous).contains("Puzzle 64/64")
+  expect screen_after(next, 64).contains("Puzzle 1/64")
 }
