@@ -33,10 +33,14 @@ pub fn is_allowed(given: Given, world: [Region]) -> Bool {
     and (given.emptiness is :may_be_empty or not has_empty_group(world))
 }
 
-pub fn allowed_worlds(given: Given) -> List<List<Region>> {
+pub fn every_world() -> List<List<Region>> {
   var worlds: List<List<Region>> = [[]]
   for region in Region.all { worlds.append(worlds.map(world => world + [region])) }
-  worlds.filter(world => is_allowed(given, world))
+  worlds
+}
+
+pub fn allowed_worlds(given: Given) -> List<List<Region>> {
+  every_world().filter(world => is_allowed(given, world))
 }
 
 pub fn statements_about(one: Group, other: Group) -> List<Statement> {
