@@ -5,22 +5,20 @@ import ./logic { Emptiness, Group, Region, Statement }
 import ./reading { Problem }
 import ./wording { Topic, capitalized, listed }
 
-pub type Tone = plain | quiet | right | wrong | caution
+pub type Tone = plain | right | wrong | caution
 
-pub data Paragraph { text: Text, tone: Tone }
+// If there's a lead, it stands to the left of the text, like a bullet.
+pub data Paragraph { lead: Text = "", text: Text, tone: Tone = :plain }
 
 pub fn Paragraph.new(take text: Text, tone: Tone = :plain) -> Paragraph { Paragraph { text, tone } }
 
-const gap = Paragraph("")
+pub const gap = Paragraph("")
 
 pub fn question(topic: Topic) -> List<Paragraph> {
   [
     Paragraph("What follows about {outer_groups(topic)}? Type one of these:"),
-    gap,
-    Paragraph("  all … are …"),
-    Paragraph("  no … are …"),
-    Paragraph("  some … are …"),
-    Paragraph("  some … are not …"),
+    Paragraph("  all … are …     some … are …"),
+    Paragraph("  no … are …      some … are not …"),
     Paragraph("  nothing"),
   ]
 }
@@ -41,51 +39,43 @@ pub fn on_problem(problem: Problem, topic: Topic) -> List<Paragraph> {
   [Paragraph(message, :caution), gap] + question(topic)
 }
 
-// `browsed` says which counterexample to describe, if there are several.
-pub fn on_verdict(verdict: Verdict, puzzle: Puzzle, browsed: Size) -> List<Paragraph> {
-  topic = puzzle.topic
-  match verdict {
-    :proved(conclusion) => [Paragraph("✓ It follows that {topic.say(conclusion)}.", :right)]
-    :missed(conclusion) => [Paragraph("✗ Something does follow: {topic.say(conclusion)}.", :wrong)]
-    :refuted(example) => [
-      Paragraph("✗ It doesn't follow that {topic.say(example.conclusion)}.", :wrong),
-      Paragraph("Imagine a world with nobody but:"),
-    ] + story(example, puzzle)
-    :nothing_follows(examples) => [
-      Paragraph("✓ Right: nothing follows.", :right),
-      Paragraph("Each conclusion is false in some world."),
-      Paragraph("World {browsed + 1} of {examples.size} (↑ ↓) has nobody but:"),
-    ] + story(examples[browsed], puzzle)
+pub fn headline(verdict: Verdict, topic: Topic) -> Paragraph {
+  text: Text = match verdict {
+    :proved(conclusion) => "It follows that {topic.say(conclusion)}."
+    :refuted(example) => "It doesn't follow that {topic.say(example.conclusion)}."
+    :nothing_follows(_) => "Right: nothing follows."
+    :missed(conclusion) => "Something does follow: {topic.say(conclusion)}."
   }
+
+  if verdict.is_right() { return Paragraph { lead: "✓", text, tone: :right } }
+  Paragraph { lead: "✗", text, tone: :wrong }
 }
 
 // For an answer that the other setting would judge the other way.
-pub fn on_close_call(emptiness: Emptiness, is_right: Bool) -> List<Paragraph> {
+pub fn on_close_call(emptiness: Emptiness, is_right: Bool) -> Paragraph {
   condition = match emptiness {
     :may_be_empty => "were never"
     :never_empty => "could be"
   }
 
   outcome = if is_right { "wrong" } else { "right" }
-  [Paragraph("You'd be {outcome} if groups {condition} empty.", :caution)]
+  Paragraph("You'd be {outcome} if groups {condition} empty.", :caution)
 }
 
 // Introduces the cast, and then checks all three statements against them.
-fn story(example: Counterexample, puzzle: Puzzle) -> List<Paragraph> {
-  var paragraphs: List<Paragraph> = [gap]
-  for at, person in example.cast {
-    traits = Group.all.map(group => {
-      "{if person.is_in(group) { "" } else { "not " }}{puzzle.topic.term(group).after_is()}"
-    })
-
-    paragraphs.push(Paragraph("{puzzle.character(at)}: {traits.join(", ")}"))
+pub fn story(example: Counterexample, puzzle: Puzzle) -> List<Paragraph> {
+  Counterexample { conclusion, cast } = example
+  var said = List<Paragraph>()
+  for at, person in cast {
+    text = puzzle.topic.describe(person, Group.all).join(", ")
+    said.push(Paragraph { lead: "{puzzle.character(at)}:", text })
   }
 
-  paragraphs + [
+  said + [
     gap,
-    Paragraph("True: {checked(puzzle.premises.first, example.cast, puzzle)}"),
-    Paragraph("True: {checked(puzzle.premises.second, example.cast, puzzle)}"),
-    Paragraph("False: {checked(example.conclusion, example.cast, puzzle)}", :wrong),
+    Paragraph { lead: "True:", text: checked(puzzle.premises.first, cast, puzzle) },
+    Paragraph { lead: "True:", text: checked(puzzle.premises.second, cast, puzzle) },
+    Paragraph { lead: "False:", text: checked(conclusion, cast, puzzle), tone: :wrong },
   ]
 }
 

@@ -5,7 +5,14 @@ import ./app { App }
 import ./course { Puzzle, puzzle_count }
 import ./feedback { Paragraph, Tone }
 import ./logic { Emptiness }
+import ./picture { Picture }
+import ./rings
+import ./scene { Scene }
 import ./wording { capitalized }
+
+// The words need this much room beside the rings, which only grow once the words have plenty.
+const min_text_columns = 34
+const roomy_text_columns = 43
 
 table setting_label(emptiness: Emptiness) -> Str {
   :may_be_empty => "Groups MAY be empty"
@@ -14,7 +21,6 @@ table setting_label(emptiness: Emptiness) -> Str {
 
 table tone_style(tone: Tone) -> Style {
   :plain   => Style {}
-  :quiet   => Style { dim: true }
   :right   => Style { color: :green, bold: true }
   :wrong   => Style { color: :red, bold: true }
   :caution => Style { color: :yellow }
@@ -26,7 +32,7 @@ pub fn show(edit app: App) {
     statements(app.puzzle())
     answer_line(edit app)
     ui.separator()
-    ui.scroll("feedback", takes_focus: false, () => paragraphs(commentary(app)))
+    ui.with_size((columns, rows) => body(app, columns, rows))
   })
 
   ui.key_help()
@@ -68,19 +74,49 @@ fn answer_line(edit app: App) {
   })
 }
 
-fn commentary(app: App) -> List<Paragraph> {
-  puzzle = app.puzzle()
-  if app.problem is some(problem) { return feedback.on_problem(problem, puzzle.topic) }
-  verdict = app.verdict() else return feedback.question(puzzle.topic)
-
-  var said = feedback.on_verdict(verdict, puzzle, app.browsed)
-  if app.is_close_call() {
-    said.append(feedback.on_close_call(app.emptiness, verdict.is_right()))
+// The rings go beside the words if there's room, and otherwise below them.
+fn body(app: App, columns: Size, rows: Size) {
+  scene = Scene(app)
+  if ui.has_changed("said", scene.said.map(paragraph => paragraph.text).join("")) {
+    ui.scroll_to("body", 0)
   }
 
-  said
+  ui.scroll("body", takes_focus: false, () => {
+    if columns >= rings.min_columns + min_text_columns {
+      ui.row(gap: 1, () => {
+        // The rings are about twice as many columns wide as they're rows high.
+        width = max(rings.min_columns, min(columns - roomy_text_columns, rows * 2))
+        height = max(rings.min_rows, min(rows, width / 2 + 1))
+        rings_canvas(app, scene.picture, :fixed(width), height)
+        ui.column(width: :fill, () => paragraphs(scene.said))
+      })
+    } else {
+      paragraphs(scene.said + [feedback.gap])
+      if columns > rings.min_columns {  // The scrollbar takes a column.
+        rings_canvas(app, scene.picture, :fill, rings.min_rows)
+      } else {
+        ui.text("Widen the window to see the rings.")
+      }
+    }
+  })
+}
+
+fn rings_canvas(app: App, picture: Picture, width: ui.Length, rows: Size) {
+  puzzle = app.puzzle()
+  ui.canvas(width, :fixed(rows), (edit frame) => {
+    rings.draw(edit frame, puzzle.topic, region => picture.look(region, puzzle, app.given()))
+  })
 }
 
 fn paragraphs(said: [Paragraph]) {
-  for paragraph in said { ui.text(paragraph.text, style: tone_style(paragraph.tone)) }
+  for paragraph in said {
+    style = tone_style(paragraph.tone)
+    ui.row(gap: 1, () => {
+      if not paragraph.lead.is_empty() {
+        ui.label(paragraph.lead, style: Style { ..style, bold: true })
+      }
+
+      ui.text(paragraph.text, style: style, width: :fill)
+    })
+  }
 }

@@ -17,6 +17,19 @@ fn render(edit session: ui.Session, edit app: App) -> Text {
   session.render((edit provider) => with ui.View = edit provider { show(edit app) }).text()
 }
 
+// The words beside the rings on a screen of 80 by 24, joined into one line.
+fn prose(screen: Str) -> Text {
+  pane = screen.lines()[5..23].map(
+    line => line.char_list()
+      .last_items(max(line.char_count() - 37, 0))
+      .map(char => "{char}")
+      .join("")
+  )
+  single_spaced(pane.join(" "))
+}
+
+fn single_spaced(text: Str) -> Text { text.words().list().join(" ") }
+
 test "the screen shows both statements" {
   expect screen_after("").contains("All bakers are singers.")
   expect screen_after("").contains("Some singers are tall.")
@@ -38,7 +51,7 @@ test "a mistaken conclusion gets a cast, who are checked against all three state
     "True: some singers are tall (Ada is).",
     "False: some bakers are tall (Bo isn't).",
   ] {
-    expect screen.contains(line)
+    expect prose(screen).contains(line)
   }
 }
 
@@ -71,7 +84,7 @@ test "switching the setting judges the answer again" {
   typed = "some knights are shy\r"
   modern = screen_after(typed, 6)
   expect modern.contains("✗") and modern.contains("0 solved") and modern.contains("no giants")
-  expect modern.contains("You'd be right if groups were never empty.")
+  expect prose(modern).contains("You'd be right if groups were never empty.")
 
   traditional = screen_after("{typed}\t", 6)
   expect traditional.contains("✓") and traditional.contains("1 solved")
@@ -95,4 +108,31 @@ test "each puzzle keeps its own answer, and the course goes round" {
   expect screen_after("nothing\r{down}some{next}{previous}") == screen_after("nothing\r")
   expect screen_after(previous).contains("Puzzle 64/64")
   expect screen_after(next, 64).contains("Puzzle 1/64")
+}
+
+test "the rings and the words beside them use the same symbols" {
+  expect screen_after("").count("x?") == 3 and screen_after("").contains("░░░")
+  expect screen_after("all pirates are brave\r", 2).contains("▓▓▓")
+  expect screen_after("some jugglers are tidy\r", 4).count("★") == 2
+}
+
+test "a proof is spelled out" {
+  expect prose(screen_after("no bankers are poets\r", 3)) == single_spaced("""
+    ✓ It follows that no bankers are poets.
+    Anyone who's a banker and a poet would be in one of two regions.
+    ▓ The one outside the ring of dreamers is empty, since all poets are dreamers.
+    ▓ The one inside the ring of dreamers is empty, since no dreamers are bankers.
+    """)
+  expect prose(screen_after("nothing\r", 7)) == single_spaced("""
+    ✗ Something does follow: some pilots are not twins.
+    We know that some pilots are divers. Pick one of them.
+    ░ They can't be in the shade, since no divers are twins.
+    ★ Only this place is left, and anyone here is a pilot and not a twin.
+    """)
+}
+
+test "the setting adds marks of its own" {
+  expect not screen_after("", 8).contains("●")
+  expect screen_after("\t", 8).contains(" xy? ")
+  expect prose(screen_after("\t", 8)).contains("● Occupied, since there must be clowns.")
 }

@@ -1,5 +1,5 @@
 // Gives the groups names, and puts statements into English.
-import ./logic { Group, Statement }
+import ./logic { Group, Region, Statement }
 
 // A noun is given in the singular, and its plural has to be made by adding an s.
 pub type Term = noun(Text) | adjective(Text)
@@ -45,6 +45,14 @@ pub fn Topic.term(self, group: Group) -> Term {
     :middle => @middle
     :right => @right
   }
+}
+
+// What someone in `region` is, for each of these groups, as in "a baker" and "not tall".
+pub fn Topic.describe(self, region: Region, groups: [Group]) -> List<Text> {
+  groups.map(group => {
+    word = @term(group).after_is()
+    if region.is_in(group) { word } else { "not {word}" }
+  })
 }
 
 // As in "some singers are tall", with no capital or full stop.

@@ -1,0 +1,52 @@
+// Chooses the picture and the words for the state of the lesson, so that the two always agree.
+import ./app { App }
+import ./diagram
+import ./feedback { Paragraph, gap }
+import ./judging { Counterexample }
+import ./logic { Statement }
+import ./picture { Picture, legend, walkthrough }
+
+pub data Scene { picture: Picture, said: List<Paragraph> }
+
+pub fn Scene.new(app: App) -> Scene {
+  topic = app.puzzle().topic
+  if app.problem is some(problem) {
+    return Scene { picture: :marks, said: feedback.on_problem(problem, topic) }
+  }
+
+  verdict = app.verdict() else {
+    said = feedback.question(topic) + [gap] + legend(app.given(), topic)
+    return Scene { picture: :marks, said }
+  }
+
+  evidence = match verdict {
+    :proved(conclusion) | :missed(conclusion) => proving(conclusion, app)
+    :refuted(example) => refuting(example, "Imagine a world with nobody but:", app)
+    :nothing_follows(examples) => {
+      opening = "Each conclusion is false in some world. World {app.browsed + 1} of {examples.size} (↑ ↓) has nobody but:"
+      refuting(examples[app.browsed], opening, app)
+    }
+  }
+
+  var said: List<Paragraph> = [feedback.headline(verdict, topic)]
+  if app.is_close_call() {
+    said.push(feedback.on_close_call(app.emptiness, verdict.is_right()))
+  }
+
+  Scene { picture: evidence.picture, said: said + [gap] + evidence.said }
+}
+
+fn proving(conclusion: Statement, app: App) -> Scene {
+  found = diagram.proof_of(conclusion, app.given()) else panic("the rings prove whatever follows")
+  Scene {
+    picture: :proof(found),
+    said: walkthrough(found, conclusion, app.given(), app.puzzle().topic),
+  }
+}
+
+fn refuting(example: Counterexample, opening: Str, app: App) -> Scene {
+  Scene {
+    picture: :cast(example.cast),
+    said: [Paragraph(opening)] + feedback.story(example, app.puzzle()),
+  }
+}
