@@ -31,6 +31,11 @@ pub fn App.given(self) -> Given { @puzzle().given(@emptiness) }
 
 // An earlier answer's verdict is held back while there's a problem with a later one.
 pub fn App.verdict(self) -> Verdict? {
+  claim (result is not none) == (@problem is none and @answers.has(@number))
+  claim if result is some(verdict) and @answers.get(@number) is some(answer) {
+    verdict == judge(answer, Given { premises: @puzzle().premises, emptiness: @emptiness })
+  }
+
   if @problem is not none { return none }
   judge(try @answers.get(@number), @given())
 }

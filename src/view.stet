@@ -46,12 +46,14 @@ pub fn show(edit app: App) {
   if ui.is_pressed(:char('q'), mods: :ctrl, help: "quit") { ui.quit() }
 }
 
-// The setting has the top left corner, so that it's the last thing a small terminal cuts off.
+// The rest of the row only gets the room that the setting leaves, so it can never crowd that out.
 fn header(app: App) {
-  ui.row(style: Style { reverse: true }, () => {
+  ui.row(height: :fixed(1), style: Style { reverse: true }, () => {
     ui.label(" {setting_label(app.emptiness)} ", style: Style { bold: true })
-    ui.label("Three Rings of Reasoning", align: :center, width: :fill)
-    ui.label("Puzzle {app.puzzle().number}/{puzzle_count}, {app.solved_count()} solved ")
+    ui.row(width: :fill, gap: 1, () => {
+      ui.label("Three Rings of Reasoning", align: :center, width: :fill)
+      ui.label("Puzzle {app.puzzle().number}/{puzzle_count}, {app.solved_count()} solved ")
+    })
   })
 }
 

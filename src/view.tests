@@ -2,6 +2,7 @@
 
 const up = "\x1b[A"
 const down = "\x1b[B"
+const page_down = "\x1b[6~"
 const next = "\x0e"
 const previous = "\x10"
 const escape = "\x1b"
@@ -135,4 +136,61 @@ test "the setting adds marks of its own" {
   expect not screen_after("", 8).contains("●")
   expect screen_after("\t", 8).contains(" xy? ")
   expect prose(screen_after("\t", 8)).contains("● Occupied, since there must be clowns.")
+}
+
+test "all that the tutor says fits on a screen of 80 by 24" {
+  for number in 1..=puzzle_count {
+    answers =
+      ["", "nothing"] + logic.conclusions.map(conclusion => Puzzle(number).topic.say(conclusion))
+    for emptiness in Emptiness.all {
+      var app = App(number, emptiness), session = ui.Session.new((80, 24))
+      for answer in answers {
+        app.draft = answer
+        app.submit()
+        said = Scene(app).said.map(paragraph => "{paragraph.lead} {paragraph.text}")
+        expect prose(render(edit session, edit app)) == single_spaced(said.join(" "))
+      }
+    }
+  }
+}
+
+test "a narrow screen has the rings below the words, and scrolls back for a verdict" {
+  narrow = (50, 20)
+  expect not screen_after("", size: narrow).contains("  singers")
+  expect screen_after("{page_down}{page_down}", size: narrow).contains("  singers")
+  expect screen_after("{page_down}{page_down}nothing\r", size: narrow).contains("✓")
+  expect screen_after("", size: (30, 40)).contains("Widen the window")
+}
+
+test "the setting is shown on any screen that's wide enough for it" (columns: u8, rows: u8) {
+  screen = screen_after("nothing\r\t", size: (Int(columns), Int(rows)))
+  if columns >= 24 and rows >= 1 { expect screen.starts_with(" Groups are NEVER empty") }
+}
+
+test "the title and the score don't crowd out the setting" {
+  expect screen_after("\t", size: (24, 1)).starts_with(" Groups are NEVER empty")
+}
+
+table Action | keys: Str {
+  switch     | "\t"
+  enter      | "\r"
+  give_up    | "nothing\r"
+  conclude   | "some knights are shy\r"
+  mistype    | "sóme"
+  clear      | escape
+  go_on      | next
+  go_back    | previous
+  browse     | down
+  scroll     | page_down
+}
+
+test "whatever is pressed, the setting is shown, and only Tab changes it" (actions: List<Action>) {
+  set_time_limit(120s)
+  var app = App(6, :may_be_empty), session = ui.Session.new((80, 24)), is_switched = false
+  for action in actions {
+    if action is :switch { is_switched = not is_switched }
+    session.send_keys(action.keys, uses_alt: false)
+    expected = if is_switched { " Groups are NEVER empty" } else { " Groups MAY be empty" }
+    expect render(edit session, edit app).starts_with(expected)
+  }
 }

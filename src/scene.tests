@@ -1,0 +1,95 @@
+// These go through every answer to every puzzle under both settings, and compare what the student
+// is shown with the model.
+import ./course { PuzzleNumber, puzzle_count }
+import ./logic { Emptiness, Region, conclusions }
+import ./model
+import ./rings { Look }
+
+fn every_start() -> List<App> {
+  var apps = List<App>()
+  for number in 1..=puzzle_count {
+    for emptiness in Emptiness.all { apps.push(App(number, emptiness)) }
+  }
+
+  apps
+}
+
+fn answered(take app: App, typed: Str) -> App {
+  app.draft = typed
+  app.submit()
+  app
+}
+
+fn regions_where(app: App, is_wanted: fn(Look) -> Bool) -> List<Region> {
+  shown = Scene(app).picture
+  Region.all.filter(region => is_wanted(shown.look(region, app.puzzle(), app.given())))
+}
+
+// Reads the cast off the rings, and checks it against the statements and the introductions.
+fn check_cast(app: App, conclusion: Statement) {
+  cast = regions_where(app, look => not look.label.is_empty())
+  expect model.is_allowed(app.given(), cast) and not model.holds(conclusion, cast)
+
+  var introduced = 0
+  for paragraph in Scene(app).said {
+    [region] = regions_where(app, look => "{look.label}:" == paragraph.lead) else continue
+    introduced += 1
+    expect paragraph.text.split(',').map(part => not part.trim().starts_with("not "))
+      == logic.Group.all.map(group => model.members(group).has(region))
+  }
+
+  expect introduced == cast.size
+}
+
+test "before an answer, the shading and the dots are where they have to be" {
+  for app in every_start() {
+    allowed = model.allowed_worlds(app.given())
+    expect regions_where(app, look => look.fill == "░")
+      == Region.all.filter(region => not allowed.any(world => world.has(region)))
+    expect regions_where(app, look => look.label.contains("●"))
+      == Region.all.filter(region => allowed.all(world => world.has(region)))
+    expect regions_where(app, look => look.label.char_count() > 3).is_empty()
+
+    for letter in ["x", "y", "z", "v", "w"] {
+      marked = regions_where(app, look => look.label.contains(letter))
+      expect marked.is_empty() or allowed.all(world => world.any(person => marked.has(person)))
+    }
+  }
+}
+
+test "a conclusion gets a picture that proves it, or a cast that refutes it" {
+  for start in every_start() {
+    allowed = model.allowed_worlds(start.given())
+    for conclusion in conclusions {
+      app = answered(start, start.puzzle().topic.say(conclusion))
+      if not allowed.all(world => model.holds(conclusion, world)) {
+        expect Scene(app).said[0].lead == "✗"
+        check_cast(app, conclusion)
+        continue
+      }
+
+      // What's highlighted has to be so, and is enough by itself to settle the conclusion.
+      expect Scene(app).said[0].lead == "✓"
+      dark = regions_where(app, look => look.fill == "▓")
+      starred = regions_where(app, look => look.label == "★")
+      for world in model.every_world() {
+        if starred.all(region => world.has(region)) and not dark.any(region => world.has(region)) {
+          expect model.holds(conclusion, world)
+        } else {
+          expect not allowed.has(world)
+        }
+      }
+    }
+  }
+}
+
+test "when nothing follows, each of the eight worlds refutes its conclusion" {
+  for start in every_start() {
+    var app = answered(start, "nothing")
+    if Scene(app).picture is :proof(_) { continue }
+    for conclusion in conclusions {
+      check_cast(app, conclusion)
+      app.browse(:forward)
+    }
+  }
+}
