@@ -21,6 +21,7 @@ pub type App {
   pub readonly problem: Problem? = none,
   // When nothing follows, the position of the conclusion whose counterexample is on show.
   pub readonly browsed: Size = 0,
+  pub is_help_open: Bool = false,
 }
 
 pub fn App.new(number: PuzzleNumber, emptiness: Emptiness) -> App { App { number, emptiness } }
@@ -56,8 +57,9 @@ pub fn App.solved_count(self) -> Size {
 // With nothing typed, this moves on from a solved puzzle. A draft that can't be read is kept, so
 // that the student can correct it.
 pub fn App.submit(edit self) {
+  was_help_open = replace(edit @is_help_open, false)
   if @draft.is_blank() {
-    if @is_solved() { @turn(:forward) }
+    if @is_solved() and not was_help_open { @turn(:forward) }
     return
   }
 

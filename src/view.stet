@@ -4,6 +4,7 @@ import extra/tui { Style }
 import ./app { App }
 import ./course { Puzzle, puzzle_count }
 import ./feedback { Paragraph, Tone }
+import ./help
 import ./logic { Emptiness }
 import ./picture { Picture }
 import ./rings
@@ -32,18 +33,36 @@ pub fn show(edit app: App) {
     statements(app.puzzle())
     answer_line(edit app)
     ui.separator()
-    ui.with_size((columns, rows) => body(app, columns, rows))
+    if app.is_help_open {
+      ui.scroll("help", takes_focus: false, () => paragraphs(help.page))
+    } else {
+      ui.with_size((columns, rows) => body(app, columns, rows))
+    }
   })
 
   ui.key_help()
 
-  if ui.is_pressed(:up) { app.browse(:back) }
-  if ui.is_pressed(:down) { app.browse(:forward) }
-  if ui.is_pressed(:escape) { app.clear_draft() }
+  handle_keys(edit app)
+}
+
+fn handle_keys(edit app: App) {
+  // The input would take a question mark, but no answer starts with one.
+  ui.intercept_keys(event => {
+    asks_for_help = event is :key(:char('?'), _) and app.draft.is_empty()
+    if asks_for_help { app.is_help_open = not app.is_help_open }
+    asks_for_help
+  })
+
+  if ui.is_pressed(:function(1), help: "help") { app.is_help_open = not app.is_help_open }
   if ui.is_pressed(:tab, help: "empty groups") { app.switch_emptiness() }
   if ui.is_pressed(:char('n'), mods: :ctrl, help: "next") { app.turn(:forward) }
   if ui.is_pressed(:char('p'), mods: :ctrl, help: "previous") { app.turn(:back) }
   if ui.is_pressed(:char('q'), mods: :ctrl, help: "quit") { ui.quit() }
+  if ui.is_pressed(:up) { app.browse(:back) }
+  if ui.is_pressed(:down) { app.browse(:forward) }
+  if ui.is_pressed(:escape) {
+    if app.is_help_open { app.is_help_open = false } else { app.clear_draft() }
+  }
 }
 
 // The rest of the row only gets the room that the setting leaves, so it can never crowd that out.

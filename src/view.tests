@@ -3,6 +3,7 @@
 const up = "\x1b[A"
 const down = "\x1b[B"
 const page_down = "\x1b[6~"
+const f1 = "\x1bOP"
 const next = "\x0e"
 const previous = "\x10"
 const escape = "\x1b"
@@ -171,6 +172,18 @@ test "the title and the score don't crowd out the setting" {
   expect screen_after("\t", size: (24, 1)).starts_with(" Groups are NEVER empty")
 }
 
+test "help opens and closes without disturbing the lesson" {
+  for open in ["?", f1] {
+    expect screen_after(open).contains("“Some” means at least one")
+    for close in ["?", f1, escape, "\r"] {
+      expect screen_after("nothing\r{open}{close}") == screen_after("nothing\r")
+    }
+  }
+
+  expect screen_after("some{f1}{escape}?").contains("So: some?")
+  expect screen_after("?nothing\r").contains("✓")
+}
+
 table Action | keys: Str {
   switch     | "\t"
   enter      | "\r"
@@ -182,6 +195,7 @@ table Action | keys: Str {
   go_back    | previous
   browse     | down
   scroll     | page_down
+  ask        | "?"
 }
 
 test "whatever is pressed, the setting is shown, and only Tab changes it" (actions: List<Action>) {

@@ -29,6 +29,8 @@ fn main() {
   terminal = Exec.stream(child, :input) else panic("it has no terminal")
   var screen = tui.Pane.new(80, 24, 0)
   wait_for(terminal, edit screen, "Groups MAY be empty")
+  terminal.add("some bakers are tall\r".bytes)
+  wait_for(terminal, edit screen, "Bo: a baker, a singer, not tall")
   terminal.add("\t".bytes)
   wait_for(terminal, edit screen, "Groups are NEVER empty")
   terminal.add("\x11".bytes)
