@@ -39,6 +39,25 @@ fn check_cast(app: App, conclusion: Statement) {
   }
 
   expect introduced == cast.size
+
+  checks = Scene(app).said.last_items(3)
+  for at, statement in [app.given().premises.first, app.given().premises.second, conclusion] {
+    expect (checks[at].lead == "True:") == model.holds(statement, cast)
+    check_reason(app, statement, checks[at].text, cast)
+  }
+}
+
+// Checks the part in parentheses of a line such as "all bakers are singers (Bo is)."
+fn check_reason(app: App, statement: Statement, line: Str, cast: [Region]) {
+  reason = line.strip_prefix(app.puzzle().topic.say(statement)) else panic("{line} is misquoted")
+  subjects = cast.filter(person => model.members(statement.subject).has(person))
+  named = regions_where(app, look => not look.label.is_empty() and reason.contains(look.label))
+  expect reason.contains("there are no") == subjects.is_empty()
+  expect named.is_empty() == subjects.is_empty()
+  for person in named {
+    expect subjects.has(person)
+    expect model.members(statement.predicate).has(person) == not reason.contains("n't")
+  }
 }
 
 test "before an answer, the shading and the dots are where they have to be" {
