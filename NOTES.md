@@ -12,3 +12,14 @@
 4. The rings never call a region empty or occupied unless it has to be.
 5. I can always see whether groups may be empty, and everything on the screen obeys that setting.
 6. I'm judged on what I typed. If it's unclear, I'm asked again, and nothing is guessed.
+
+## Other rules
+- A conclusion that mentions the middle group, or one group twice, is handed back and not judged.
+- What can't be read stays in the input to be corrected, and hides the last verdict until then. It doesn't change the score.
+- A mistaken "nothing" is shown the strongest conclusion that follows, with its proof. No cast could refute it.
+- A puzzle counts as solved while its latest answer is right under the current setting, however many tries that took.
+- When the other setting would reverse a verdict, the tutor says so.
+- A cast has one to three people, and leaves a group empty only if no other cast would do.
+- A mark that the setting adds is left off the rings when another mark already implies it.
+- The puzzles always come in the same order, and the first follows the last.
+- The setting needs 24 columns to be shown whole, and the rings need 38. On a narrow screen the rings go below the words.
