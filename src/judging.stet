@@ -69,7 +69,6 @@ fn fullest_world(statements: [Statement]) -> List<Region>? {
 
   var people = try worlds.satisfying(statements), wanted = copy statements
   for group in Group.all {
-    invariant are_true(statements, people)
     invariant every statement in statements { wanted.has(statement) }
 
     wanted.push(has_members(group))

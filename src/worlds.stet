@@ -14,6 +14,8 @@ pub fn satisfying(statements: [Statement]) -> List<Region>? {
   var people = List<Region>()
   for at, statement in statements {
     invariant every person in people { is_open(person, statements) }
+
+    // A statement that has its person keeps them, since nobody is ever removed.
     invariant every done in statements[..at] { not needs_someone(done, people) }
 
     if needs_someone(statement, people) { people.push(try witness(statement, statements, people)) }
