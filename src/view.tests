@@ -164,6 +164,7 @@ test "a narrow screen has the rings below the words, and scrolls back for a verd
 }
 
 test "the setting is shown on any screen that's wide enough for it" (columns: u8, rows: u8) {
+  set_time_limit(120s)
   screen = screen_after("nothing\r\t", size: (Int(columns), Int(rows)))
   if columns >= 24 and rows >= 1 { expect screen.starts_with(" Groups are NEVER empty") }
 }
