@@ -52,10 +52,15 @@ table form_of(quantifier: Quantifier, is_negated: Bool) -> Form? {
   :none_of    | true  => :all_are
 }
 
-// The words in lower case, without an opening "so", commas or a closing full stop.
+// The words in lower case, without an opening "so" or a closing full stop. Commas are dropped too,
+// except where one parts a "no" from what follows, as in "No, bakers are tall".
 fn words_of(typed: Str) -> List<Text> {
-  plain = typed.lower_ascii().replace("’", "'").replace("n't", " not").replace(",", " ")
-  words: List<Text> = plain.trim().trim_suffix(".").trim_suffix("!").words().map(word => "{word}")
+  plain = typed.lower_ascii().replace("’", "'").replace("n't", " not").replace(",", " , ")
+  var words = List<Text>()
+  for word in plain.trim().trim_suffix(".").trim_suffix("!").words() {
+    if word != "," or words.last() is some("no" | "none") { words.push(word) }
+  }
+
   without_leading(words, ["so", "therefore"])
 }
 
@@ -64,6 +69,8 @@ fn split_quantifier(words: [Text]) -> (Quantifier, [Text])? {
     ["all" | "every", ..] => (:all_of, words[1..])
     ["not", "all" | "every", ..] => (:not_all_of, words[2..])
     ["some", ..] => (:some_of, words[1..])
+    // This "no" is a reply. To read it as "no bakers" would reverse what the student meant.
+    ["no" | "none", "," | "a" | "an" | "the", ..] => none
     ["no" | "none", ..] => (:none_of, words[1..])
     else => none
   }

@@ -49,6 +49,18 @@ test "words that could change the meaning are never skipped" {
   expect heard("nothing tall is a baker") fails :not_a_statement
 }
 
+test "a no that stands by itself isn't read as part of the statement" {
+  typed = each(
+    "No, bakers are tall",
+    "no,bakers are not tall",
+    "So, no, bakers are tall.",
+    "none, bakers are tall",
+    "no a baker is tall",
+    "no the bakers aren't tall",
+  )
+  expect heard(typed) fails :not_a_statement
+}
+
 test "a conclusion has to connect the outer groups" {
   expect heard("all bakers are singers") fails :not_the_outer_groups
   expect heard("all bakers are bakers") fails :not_the_outer_groups
