@@ -1,3 +1,5 @@
+import ./course { Puzzle, PuzzleNumber }
+import ./english { Opening, Verb, Wording }
 import ./logic { conclusions }
 
 const topic = Topic { left: :noun("baker"), middle: :noun("singer"), right: :adjective("tall") }
@@ -74,5 +76,51 @@ test "half a statement is refused" {
 test "any text is either read or refused" (before: Text, after: Text) {
   for typed in [before, "some {before} are {after}"] {
     _ = heard(typed) catch _ {}
+  }
+}
+
+fn check_reading(typed: Str, meant: Wording, names: Topic) {
+  (subject, predicate) = (meant.subject, meant.predicate)
+  if meant.meaning() is some(conclusion) {
+    expect read_answer(typed, names) == :conclusion(conclusion)
+  } else if subject == predicate or subject is :middle or predicate is :middle {
+    expect read_answer(typed, names) fails :not_the_outer_groups
+  } else {
+    expect read_answer(typed, names) fails :ambiguous(subject, predicate)
+  }
+}
+
+test "each opening and verb is read as it's meant" {
+  for opening in Opening.all {
+    for verb in Verb.all {
+      meant = Wording { opening, subject: :left, verb, predicate: :right }
+      check_reading(meant.text(topic), meant, topic)
+    }
+  }
+}
+
+table Dressing | before: Str   | space: Str | after: Str {
+  bare         | ""            | " "        | ""
+  formal       | "Therefore, " | " "        | "."
+  eager        | "So "         | " "        | "!"
+  loose        | "  so,"       | "   "      | " . "
+}
+
+test "any wording is read as it's meant, in any puzzle" (
+  wording: Wording,
+  number: PuzzleNumber,
+  dressing: Dressing,
+  is_shouted: Bool,
+) {
+  names = Puzzle(number).topic
+
+  // Few of the generated pairs of groups are the outer ones, so those are always tried too.
+  for meant in [
+    wording,
+    Wording { ..wording, subject: :left, predicate: :right },
+    Wording { ..wording, subject: :right, predicate: :left },
+  ] {
+    typed = "{dressing.before}{meant.text(names).replace(" ", dressing.space)}{dressing.after}"
+    check_reading(if is_shouted { typed.upper_ascii() } else { typed }, meant, names)
   }
 }

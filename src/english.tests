@@ -1,0 +1,86 @@
+// The ways that a student may word a statement, and what each means. This builds sentences and
+// never takes one apart, so it has nothing in common with the program's reader.
+import ./logic { Group, Region, Statement }
+import ./model
+import ./wording { Term, Topic }
+
+pub type Amount = all_of | not_all_of | some_of | none_of
+
+pub table Opening | words: Str       | amount: Amount {
+  all_bare        | "all"            | :all_of
+  all_the         | "all the"        | :all_of
+  all_of_the      | "all of the"     | :all_of
+  every_bare      | "every"          | :all_of
+  not_all         | "not all"        | :not_all_of
+  not_all_of_the  | "not all of the" | :not_all_of
+  not_every       | "not every"      | :not_all_of
+  some_bare       | "some"           | :some_of
+  some_of_the     | "some of the"    | :some_of
+  no              | "no"             | :none_of
+  none_bare       | "none"           | :none_of
+  none_of_the     | "none of the"    | :none_of
+}
+
+pub table Verb | words: Str | is_negative: Bool {
+  plural       | "are"      | false
+  singular     | "is"       | false
+  are_not      | "are not"  | true
+  is_not       | "is not"   | true
+  arent        | "aren't"   | true
+  isnt         | "isn’t"    | true
+}
+
+// As in "tall people", "tall" and "tall person".
+pub type Naming = plural | bare | singular
+
+pub data Wording {
+  opening: Opening,
+  subject: Group,
+  subject_naming: Naming = :plural,
+  verb: Verb,
+  has_article: Bool = false,
+  predicate: Group,
+  predicate_naming: Naming = :bare,
+}
+
+pub fn Wording.text(self, topic: Topic) -> Text {
+  subject = name_of(topic.term(@subject), @subject_naming)
+  predicate = name_of(topic.term(@predicate), @predicate_naming)
+  article = if not @has_article { "" } else if predicate.starts_with("a") { "an " } else { "a " }
+  "{@opening.words} {subject} {@verb.words} {article}{predicate}"
+}
+
+fn name_of(term: Term, naming: Naming) -> Text {
+  match (term, naming) {
+    (:noun(word), :plural) => "{word}s"
+    (:adjective(word), :plural) => "{word} people"
+    (:adjective(word), :singular) => "{word} person"
+    (:noun(word), _) | (:adjective(word), :bare) => word
+  }
+}
+
+pub fn Wording.is_ambiguous(self) -> Bool { @opening.amount is :all_of and @verb.is_negative }
+
+fn Wording.holds(self, world: [Region]) -> Bool {
+  subjects = Set.of(world).intersection(model.members(@subject))
+  inside = subjects.intersection(model.members(@predicate)).size
+  described = if @verb.is_negative { subjects.size - inside } else { inside }
+  match @opening.amount {
+    :all_of => described == subjects.size
+    :not_all_of => described < subjects.size
+    :some_of => described > 0
+    :none_of => described == 0
+  }
+}
+
+// The conclusion with the same subject that's true in just the same worlds. There isn't one if the
+// wording is ambiguous, or doesn't connect the outer groups.
+pub fn Wording.meaning(self) -> Statement? {
+  if @is_ambiguous() { return none }
+  worlds = model.every_world()
+  conclusions = model.statements_about(:left, :right)
+  conclusions.first_where(conclusion => {
+    conclusion.subject == @subject
+      and worlds.all(world => model.holds(conclusion, world) == @holds(world))
+  })
+}
