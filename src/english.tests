@@ -1,5 +1,6 @@
 // The ways that a student may word a statement, and what each means. This builds sentences and
 // never takes one apart, so it has nothing in common with the program's reader.
+import ./judging { Answer }
 import ./logic { Group, Region, Statement }
 import ./model
 import ./wording { Term, Topic }
@@ -83,4 +84,56 @@ pub fn Wording.meaning(self) -> Statement? {
     conclusion.subject == @subject
       and worlds.all(world => model.holds(conclusion, world) == @holds(world))
   })
+}
+
+// The words of a text that carry its meaning, with the verb always in the plural.
+pub fn gist(text: Str) -> Text {
+  var kept = List<Text>()
+  for word in text.replace(",", " , ").words() {
+    match word {
+      // These show that the "no" stood by itself.
+      "," | "a" | "an" | "the" if kept.last() is some("no" | "none") => kept.push(word)
+      "of" if kept.last() is some("no" | "none") => kept[kept.size - 1] = "none of"
+      "," | "a" | "an" | "the" | "of" | "so" | "." => {}
+      "is" => kept.push("are")
+      "aren't" | "isn’t" => kept.push("are not")
+      else => kept.push(word)
+    }
+  }
+
+  kept.join(" ")
+}
+
+// The gist of every answer that's clear, with what it means.
+pub fn phrasebook(topic: Topic) -> Map<Text, Answer> {
+  var book = Map<Text, Answer>()
+  for ending in ["", " follows", " connects them", " connects the outer groups"] {
+    book[gist("nothing{ending}")] = :nothing
+  }
+
+  book["no conclusion"] = :nothing
+  for plain in plain_wordings() {
+    conclusion = plain.meaning() else continue
+    for subject_naming in Naming.all {
+      for predicate_naming in Naming.all {
+        wording = Wording { ..plain, subject_naming, predicate_naming }
+        book[gist(wording.text(topic))] = :conclusion(conclusion)
+      }
+    }
+  }
+
+  book
+}
+
+// Each opening with each verb, about the outer groups in either order.
+pub fn plain_wordings() -> List<Wording> {
+  var found = List<Wording>()
+  for opening in Opening.all {
+    for verb in Verb.all {
+      found.push(Wording { opening, subject: :left, verb, predicate: :right })
+      found.push(Wording { opening, subject: :right, verb, predicate: :left })
+    }
+  }
+
+  found
 }

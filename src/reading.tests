@@ -1,5 +1,5 @@
 import ./course { Puzzle, PuzzleNumber }
-import ./english { Opening, Verb, Wording }
+import ./english { Wording }
 import ./logic { conclusions }
 
 const topic = Topic { left: :noun("baker"), middle: :noun("singer"), right: :adjective("tall") }
@@ -32,6 +32,10 @@ test "everyday wordings are understood" {
   expect heard("some tall are bakers") == "some tall people are bakers"
   expect heard("some bakers aren't tall") == "some bakers are not tall"
   expect heard("some baker isn’t tall") == "some bakers are not tall"
+}
+
+test "there are longer ways to say that nothing follows" {
+  expect heard(each("nothing connects them", "Nothing connects the outer groups.")) == "nothing"
 }
 
 test "every not counts" {
@@ -91,12 +95,7 @@ fn check_reading(typed: Str, meant: Wording, names: Topic) {
 }
 
 test "each opening and verb is read as it's meant" {
-  for opening in Opening.all {
-    for verb in Verb.all {
-      meant = Wording { opening, subject: :left, verb, predicate: :right }
-      check_reading(meant.text(topic), meant, topic)
-    }
-  }
+  for meant in english.plain_wordings() { check_reading(meant.text(topic), meant, topic) }
 }
 
 table Dressing | before: Str   | space: Str | after: Str {
@@ -122,5 +121,57 @@ test "any wording is read as it's meant, in any puzzle" (
   ] {
     typed = "{dressing.before}{meant.text(names).replace(" ", dressing.space)}{dressing.after}"
     check_reading(if is_shouted { typed.upper_ascii() } else { typed }, meant, names)
+  }
+}
+
+// The reader's own words, and some that it mustn't skip.
+const stray_words = [
+  "all", "every", "some", "no", "none", "not", "nothing", "follows", "are", "is", "aren't", "of",
+  "a", "the", "so", ",", ".", "?", "bakers", "singers", "tall", "people", "only", "most", "never",
+  "non", "or", "maybe", "taller", "¬",
+]
+
+// Every text that's one slip away: a word or its last letter is left out, or a word is added,
+// replaced or swapped with the next.
+fn slips_of(text: Str) -> List<Text> {
+  words = text.words().list()
+  var found = List<Text>()
+  for at in 0..=words.size {
+    (before, rest) = (words[..at].join(" "), words[at..])
+    for stray in stray_words { found.push("{before} {stray} {rest.join(" ")}") }
+    word = rest.first() else continue
+    for other in stray_words[..] + ["", word.first_bytes(word.size - 1)] {
+      found.push("{before} {other} {rest[1..].join(" ")}")
+    }
+
+    if rest is [_, next, ..] { found.push("{before} {next} {word} {rest[2..].join(" ")}") }
+  }
+
+  found
+}
+
+fn clear_answers() -> List<Text> {
+  english.plain_wordings().map(wording => wording.text(topic))
+    + ["nothing", "nothing follows", "no conclusion"]
+}
+
+const phrasebook = english.phrasebook(topic)
+
+fn check_not_guessed(typed: Str) {
+  answer = read_answer(typed, topic) catch _ { return }
+  expect (typed, phrasebook.get(english.gist(typed))) == (typed, some(answer))
+}
+
+test "after any one slip, an answer is read only if it's still clear" {
+  for typed in clear_answers().flat_map(text => slips_of(text)) { check_not_guessed(typed) }
+}
+
+test "nothing is guessed after several slips" (start: u8, choices: [u16; 3]) {
+  answers = clear_answers()
+  var typed = answers[start % answers.size]
+  for choice in choices {
+    slips = slips_of(typed)
+    for slip in slips { check_not_guessed(slip) }
+    typed = slips[choice % slips.size]
   }
 }
