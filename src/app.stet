@@ -23,6 +23,9 @@ pub type App {
   pub readonly browsed: Size = 0,
   pub is_help_open: Bool = false,
 }
+  // An answer changes only when one is entered, and the setting only when it's switched.
+  claim every method except [submit] { identical(@answers, old @answers) }
+  claim every method except [switch_emptiness] { @emptiness == old @emptiness }
 
 pub fn App.new(number: PuzzleNumber, emptiness: Emptiness) -> App { App { number, emptiness } }
 
@@ -57,6 +60,21 @@ pub fn App.solved_count(self) -> Size {
 // With nothing typed, this moves on from a solved puzzle. A draft that can't be read is kept, so
 // that the student can correct it.
 pub fn App.submit(edit self) {
+  spec typed = old @draft
+  spec topic = Puzzle(old @number).topic
+  claim if typed.is_blank() { identical(@answers, old @answers) } else { @number == old @number }
+  claim if not typed.is_blank() and read_answer(typed, topic) returns answer {
+    @answers.get(@number) == answer and @problem is none and @draft.is_empty()
+  }
+
+  claim if not typed.is_blank() and read_answer(typed, topic) fails problem {
+    identical(@answers, old @answers) and @problem == problem and @draft == typed
+  }
+
+  claim every other: PuzzleNumber {
+    other == old @number or @answers.get(other) == (old @answers).get(other)
+  }
+
   was_help_open = replace(edit @is_help_open, false)
   if @draft.is_blank() {
     if @is_solved() and not was_help_open { @turn(:forward) }
@@ -85,7 +103,11 @@ pub fn App.clear_draft(edit self) {
   @problem = none
 }
 
-pub fn App.switch_emptiness(edit self) { @emptiness = @emptiness.other() }
+pub fn App.switch_emptiness(edit self) {
+  claim @emptiness != old @emptiness
+
+  @emptiness = @emptiness.other()
+}
 
 pub fn App.browse(edit self, step: Step) {
   @browsed = (@browsed + step.offset).floor_mod(conclusions.size)
