@@ -31,7 +31,11 @@ pub fn App.new(number: PuzzleNumber, emptiness: Emptiness) -> App { App { number
 
 pub fn App.puzzle(self) -> Puzzle { Puzzle(@number) }
 
-pub fn App.given(self) -> Given { @puzzle().given(@emptiness) }
+pub fn App.given(self) -> Given {
+  claim result.premises == Puzzle(@number).premises and result.emptiness == @emptiness
+
+  @puzzle().given(@emptiness)
+}
 
 // An earlier answer's verdict is held back while there's a problem with a later one.
 pub fn App.verdict(self) -> Verdict? {

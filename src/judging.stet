@@ -33,8 +33,8 @@ pub fn judge(answer: Answer, given: Given) -> Verdict {
 
   // No good answer is marked wrong, and no bad one is marked right.
   claim if answer is :conclusion(conclusion) { result.is_right() == follows(conclusion, given) }
-  claim if answer is :nothing and result.is_right() {
-    every conclusion: Statement {
+  claim if answer is :nothing {
+    result.is_right() == every conclusion: Statement {
       if conclusion.links(:left, :right) { not follows(conclusion, given) }
     }
   }

@@ -23,6 +23,15 @@ pub fn Region.is_in(self, group: Group) -> Bool {
   }
 }
 
+// Without this, a claim about every world could overlook a kind of person.
+pub proof fn everyone_has_a_region(left: Bool, middle: Bool, right: Bool) {
+  claim Region.all.count(region => {
+    region.is_in(:left) == left
+      and region.is_in(:middle) == middle
+      and region.is_in(:right) == right
+  }) == 1
+}
+
 pub table Form | is_universal: Bool {
   all_are      | true
   none_are     | true
@@ -79,6 +88,14 @@ pub const conclusions = [
   Statement(:some_are_not, :left, :right),
   Statement(:some_are_not, :right, :left),
 ]
+
+// The claims about "nothing" rely on both `links` and `conclusions`.
+pub proof fn no_conclusion_is_left_out(statement: Statement) {
+  spec is_outer = statement.subject is not :middle
+    and statement.predicate is not :middle
+    and statement.subject != statement.predicate
+  claim statement.links(:left, :right) == is_outer and conclusions.has(statement) == is_outer
+}
 
 // The setting for whether a group may have no members.
 pub type Emptiness = may_be_empty | never_empty
