@@ -1,7 +1,7 @@
 // Works out what the three rings show: which regions must be empty, where someone must be, and how
 // that proves a conclusion.
 import ./logic { Given, Region, Statement }
-import ./meaning { allows, follows }
+import ./meaning { allows, are_true, follows, is_true }
 
 // Because of `source`, someone is in at least one of these regions.
 pub data Mark { source: Statement, regions: List<Region> }
@@ -27,10 +27,44 @@ spec fn must_hold_someone(regions: [Region], given: Given) -> Bool {
   }
 }
 
+// Whether the world is as this part of the diagram shows it.
+spec fn depicts(part: Proof, world: [Region]) -> Bool {
+  match part {
+    :all_shaded(regions) => not any person in world { regions.has(person) }
+    :occupied(mark) => any person in world { mark.regions.has(person) }
+  }
+}
+
+// What's shown has to be so, and it's enough by itself to make the conclusion true.
+pub spec fn proves(part: Proof, conclusion: Statement, given: Given) -> Bool {
+  (every world: [Region] {
+    if allows(given, world) { depicts(part, world) }
+  })
+    and every world: [Region] {
+      if depicts(part, world) { is_true(conclusion, world) }
+    }
+}
+
 pub fn is_shaded(region: Region, given: Given) -> Bool {
   claim if result { must_be_empty(region, given) }
 
   given.premises.first.empties(region) or given.premises.second.empties(region)
+}
+
+// The premises that empty any of these regions.
+pub fn reasons_for_shade(regions: [Region], given: Given) -> List<Statement> {
+  claim every reason in result {
+    reason == given.premises.first or reason == given.premises.second
+  }
+
+  // They're enough, with nothing else assumed, to keep everyone out of the shade in these regions.
+  claim every world: [Region] {
+    if are_true(result, world) {
+      every person in world { not (regions.has(person) and is_shaded(person, given)) }
+    }
+  }
+
+  given.statements().filter(premise => regions.any(region => premise.empties(region)))
 }
 
 pub fn marks(given: Given) -> List<Mark> {
@@ -59,6 +93,7 @@ fn Mark.replaces(self, other: Mark) -> Bool {
 
 pub fn proof_of(conclusion: Statement, given: Given) -> Proof? {
   claim if result is not none { follows(conclusion, given) }
+  claim if result is some(found) { proves(found, conclusion, given) }
 
   if conclusion.form.is_universal {
     regions = Region.all.filter(region => conclusion.covers(region))

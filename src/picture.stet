@@ -139,8 +139,7 @@ fn cause(mark: Mark, topic: Topic) -> Text {
   "there must be {topic.term(mark.source.subject).plural()}"
 }
 
-// The premises that empty any of these regions.
+// As in "all pirates are sailors and all sailors are brave".
 fn emptied_by(regions: [Region], given: Given, topic: Topic) -> Text {
-  causes = given.statements().filter(premise => regions.any(region => premise.empties(region)))
-  causes.map(premise => topic.say(premise)).join(" and ")
+  diagram.reasons_for_shade(regions, given).map(premise => topic.say(premise)).join(" and ")
 }
