@@ -3,12 +3,22 @@ import ./app { App }
 import ./diagram
 import ./feedback { Paragraph, gap }
 import ./judging { Counterexample }
-import ./logic { Statement }
+import ./logic { Statement, conclusions }
+import ./meaning { refutes }
 import ./picture { Picture, legend, walkthrough }
 
 pub data Scene { picture: Picture, said: List<Paragraph> }
 
 pub fn Scene.new(app: App) -> Scene {
+  claim match (app.verdict(), result.picture) {
+    (none, :marks) => true
+    (some(:proved(conclusion) | :missed(conclusion)), :proof(found)) =>
+      diagram.proves(found, conclusion, app.given())
+    (some(:refuted(example)), :cast(cast)) => refutes(cast, example.conclusion, app.given())
+    (some(:nothing_follows(_)), :cast(cast)) => refutes(cast, conclusions[app.browsed], app.given())
+    else => false
+  }
+
   topic = app.puzzle().topic
   if app.problem is some(problem) {
     return Scene { picture: :marks, said: feedback.on_problem(problem, topic) }

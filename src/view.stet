@@ -3,6 +3,7 @@ import extra/term_ui as ui
 import extra/tui { Style }
 import ./app { App }
 import ./course { Puzzle, puzzle_count }
+import ./diagram
 import ./feedback { Paragraph, Tone }
 import ./help
 import ./logic { Emptiness }
@@ -97,6 +98,10 @@ fn answer_line(edit app: App) {
 
 // The rings go beside the words if there's room, and otherwise below them.
 fn body(app: App, columns: Size, rows: Size) {
+  // All of the shading and marks, in the rings or in the words, come from the current setting.
+  claim before diagram.is_shaded(_, given) { given == app.given() }
+  claim before diagram.marks(given) { given == app.given() }
+
   scene = Scene(app)
   if ui.has_changed("said", scene.said.map(paragraph => paragraph.text).join("")) {
     ui.scroll_to("body", 0)
