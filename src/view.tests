@@ -1,4 +1,6 @@
 // A Session runs the view with no terminal.
+import ./audit
+import ./model
 
 const up = "\x1b[A"
 const down = "\x1b[B"
@@ -16,7 +18,11 @@ fn screen_after(keys: Str, puzzle: course.PuzzleNumber = 1, size: (Int, Int) = (
 }
 
 fn render(edit session: ui.Session, edit app: App) -> Text {
-  session.render((edit provider) => with ui.View = edit provider { show(edit app) }).text()
+  frame_of(edit session, edit app).text()
+}
+
+fn frame_of(edit session: ui.Session, edit app: App) -> tui.Frame {
+  session.render((edit provider) => with ui.View = edit provider { show(edit app) })
 }
 
 // The words beside the rings on a screen of 80 by 24, joined into one line.
@@ -153,6 +159,34 @@ test "all that the tutor says fits on a screen of 80 by 24" {
       }
     }
   }
+}
+
+// Gives every answer to a puzzle, and audits each screen that it leads to.
+fn audit_puzzle(puzzle: Puzzle, emptiness: Emptiness, size: (Int, Int)) {
+  var app = App(puzzle.number, emptiness), session = ui.Session.new(size)
+  given = logic.Given { premises: puzzle.premises, emptiness }
+  audit.check(frame_of(edit session, edit app), given, none)
+
+  for conclusion in model.statements_about(:left, :right) {
+    app.draft = puzzle.topic.say(conclusion)
+    app.submit()
+    audit.check(frame_of(edit session, edit app), given, :conclusion(conclusion))
+  }
+
+  app.draft = "nothing"
+  app.submit()
+  for browsed in 0..8 {
+    audit.check(frame_of(edit session, edit app), given, :nothing, browsed)
+    app.browse(:forward)
+  }
+}
+
+test "every screen is true to its statements and its setting" {
+  audit_puzzle(Puzzle(each(1..=puzzle_count)), each(Emptiness.all), (80, 24))
+}
+
+test "every screen is still true with the rings below the words" {
+  audit_puzzle(Puzzle(each(1..=puzzle_count)), each(Emptiness.all), (38, 50))
 }
 
 test "a narrow screen has the rings below the words, and scrolls back for a verdict" {
