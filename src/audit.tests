@@ -1,9 +1,9 @@
 // Checks a screen against the model, going only by the statements and the setting that it shows.
 import extra/tui { Frame }
 import ./judging { Answer }
-import ./logic { Given, Region, Statement }
+import ./logic { Emptiness, Given, Group, Region, Statement }
 import ./model
-import ./screen { Screen }
+import ./screen { Screen, Words }
 
 const all_worlds = model.every_world()
 const allowed_by = Map.of(model.every_given(), given => (given, model.allowed_worlds(given)))
@@ -25,20 +25,63 @@ pub fn check(frame: Frame, given: Given, answer: Answer?, browsed: Size = 0) {
   shown = Screen(frame)
   expect shown.given == given
   check_shading(shown)
-  if answer is none { return check_marks(shown) }
 
-  valid = conclusions.filter(conclusion => is_right(:conclusion(conclusion), shown.given))
-  conclusion = if answer is some(:conclusion(typed)) {
-    typed
+  var words = Words { rest: shown.words }
+  if answer is some(entered) {
+    check_evidence(shown, edit words, entered, browsed)
   } else {
-    valid.first() else conclusions[browsed]
+    check_marks(shown)
+    check_question(shown, edit words)
+    check_legend(shown, edit words)
   }
 
+  // Nothing that's said may go unchecked.
+  expect words.rest == ""
+}
+
+fn check_evidence(shown: Screen, edit words: Words, answer: Answer, browsed: Size) {
+  valid = conclusions.filter(conclusion => is_right(:conclusion(conclusion), shown.given))
+  conclusion = match answer {
+    :conclusion(typed) => typed
+    :nothing => valid.first() else conclusions[browsed]
+  }
+
+  for quoted in words.fill_in(headline(answer, valid.has(conclusion))) {
+    expect shown.names.statement(quoted) == conclusion
+  }
+
+  check_close_call(shown.given, edit words, answer)
   if valid.has(conclusion) {
     check_marks(shown)
     check_proof(shown, conclusion)
+    if conclusion.form is :all_are | :none_are {
+      check_why_nobody(shown, edit words)
+    } else {
+      check_why_someone(shown, edit words, conclusion)
+    }
   } else {
     check_cast(shown, conclusion)
+    words.rest = ""
+  }
+}
+
+table headline(answer: Answer, is_proved: Bool) -> Str {
+  :conclusion(_) | true  => "✓ It follows that *."
+  :conclusion(_) | false => "✗ It doesn't follow that *."
+  :nothing       | true  => "✗ Something does follow: *."
+  :nothing       | false => "✓ Right: nothing follows."
+}
+
+fn check_close_call(given: Given, edit words: Words, answer: Answer) {
+  for (emptiness, condition) in [
+    (Emptiness.may_be_empty, "could be"),
+    (Emptiness.never_empty, "were never"),
+  ] {
+    would_be_right = is_right(answer, Given { ..given, emptiness })
+    if would_be_right != is_right(answer, given) {
+      outcome = if would_be_right { "right" } else { "wrong" }
+      words.pass("You'd be {outcome} if groups {condition} empty.")
+    }
   }
 }
 
@@ -77,6 +120,109 @@ fn check_proof(shown: Screen, conclusion: Statement) {
       expect model.holds(conclusion, world)
     }
   }
+}
+
+fn check_question(shown: Screen, edit words: Words) {
+  groups = words.fill_in("What follows about * and *?").map(name => shown.names.group(name))
+  expect groups == [Group.left, Group.right]
+  words.pass("Type one of these: all … are … some … are … no … are … some … are not … nothing")
+}
+
+// Each symbol in the rings is explained, and by a reason that accounts for just its regions.
+fn check_legend(shown: Screen, edit words: Words) {
+  var reasons = List<Statement>()
+  while words.rest.starts_with("░") {
+    reasons.push(assumption(shown, words.fill_in("░ Empty, since *.")[0]))
+  }
+
+  shaded = shown.regions_with("░")
+  check_reasons(reasons, shaded)
+
+  var explained = Map<Text, Set<Region>>()
+  while not words.rest.is_empty() {
+    [symbol, finding, cause] = words.fill_in("* *, since *.") else panic("there are three blanks")
+    places = places_for(assumption(shown, cause)).filter(region => not shaded.has(region))
+    expect (symbol == "●") == (places.size == 1)
+    expect finding
+      == if places.size == 1 { "Occupied" } else { "At least one of these is occupied" }
+    explained.get_or_insert(symbol.trim_suffix("?"), Set()).extend(places)
+  }
+
+  for symbol in mark_letters[..] + ["●", "★"] {
+    expect Set.of(shown.regions_with(symbol)) == (explained.swap_remove(symbol) else Set())
+  }
+
+  expect explained.is_empty() and shown.regions_with("▓").is_empty()
+}
+
+fn check_why_nobody(shown: Screen, edit words: Words) {
+  traits = words.fill_in("Anyone who's * would be in one of two regions.")[0]
+  var remaining = shown.regions_with("▓")
+  expect remaining == described(shown, traits) and remaining.size == 2
+
+  while not remaining.is_empty() {
+    said = words.fill_in("▓ The one * the ring of * is empty, since *.")
+    [side, ring, reasons] = said else panic("there are three blanks")
+    expect side is "inside" | "outside"
+    inside = model.members(shown.names.group(ring))
+    meant = remaining.filter(region => inside.has(region) == (side == "inside"))
+    expect meant.size == 1
+    check_reasons(assumptions(shown, reasons), meant)
+    remaining.retain(region => not meant.has(region))
+  }
+}
+
+fn check_why_someone(shown: Screen, edit words: Words, conclusion: Statement) {
+  source = assumption(shown, words.fill_in("We know that *. Pick one of them.")[0])
+  reasons = assumptions(shown, words.fill_in("░ They can't be in the shade, since *.")[0])
+  traits = words.fill_in("★ Only this place is left, and anyone here is *.")[0]
+
+  (places, shaded, starred) = (places_for(source), shown.regions_with("░"), shown.regions_with("★"))
+  check_reasons(reasons, places.filter(region => shaded.has(region)))
+  expect places.filter(region => not shaded.has(region)) == starred and starred.size == 1
+  expect described(shown, traits) == places_for(conclusion)
+  expect described(shown, traits).has(starred[0])
+}
+
+// The reasons keep everyone out of these regions, and each of them has a part in that.
+fn check_reasons(reasons: [Statement], regions: [Region]) {
+  for world in all_worlds {
+    if meets(world, regions) { expect reasons.any(reason => not model.holds(reason, world)) }
+  }
+
+  for reason in reasons {
+    expect model.holds(reason, []) and regions.any(region => not model.holds(reason, [region]))
+  }
+}
+
+// Reads a reason, which has to be a premise or come from the setting.
+fn assumption(shown: Screen, text: Str) -> Statement {
+  if text.strip_prefix("there must be ") is some(name) {
+    expect shown.given.emptiness is :never_empty
+    return Statement(:some_are, shown.names.group(name), shown.names.group(name))
+  }
+
+  statement = shown.names.statement(text)
+  expect statement == shown.given.premises.first or statement == shown.given.premises.second
+  statement
+}
+
+fn assumptions(shown: Screen, text: Str) -> List<Statement> {
+  text.split_text(" and ").map(reason => assumption(shown, reason))
+}
+
+// Where the person that this statement calls for could be.
+fn places_for(statement: Statement) -> List<Region> {
+  expect not model.holds(statement, [])
+  Region.all.filter(region => model.holds(statement, [region]))
+}
+
+// The regions of those who are, say, "a baker and not tall".
+fn described(shown: Screen, traits: Str) -> List<Region> {
+  Region.all.filter(region => traits.split_text(" and ").all(each => {
+    group = shown.names.group(each.trim_prefix("not "))
+    model.members(group).has(region) != each.starts_with("not ")
+  }))
 }
 
 fn check_cast(shown: Screen, conclusion: Statement) {

@@ -36,7 +36,8 @@ pub fn Screen.new(frame: Frame) -> Screen {
 
   var cells = List<Cell>(), colors = Map<Group, Color>()
   for row, runs in frame.runs() {
-    if row < first_body_row or row == frame.rows - 1 { continue }
+    if row < first_body_row { continue }
+    if lines[row].starts_with("f1 help") { break }
     var column = 0
     for run in runs {
       title = if is_title(run.style) { names.groups.get(stem(run.text)) } else { none }
@@ -65,6 +66,28 @@ pub fn Screen.regions_with(self, symbol: Str) -> List<Region> {
 // What's written in a region, apart from any shading.
 pub fn Screen.label(self, region: Region) -> Text {
   @contents[region].replace(" ", "").replace("░", "").replace("▓", "")
+}
+
+// What's left to read of a screen's words.
+pub data Words { rest: Text }
+
+// Reads past `pattern`, and returns the text that each * in it stood for.
+pub fn Words.fill_in(edit self, pattern: Str) -> List<Text> {
+  pieces = pattern.split('*').list()
+  @pass(pieces[0])
+  var found = List<Text>()
+  for piece in pieces[1..] {
+    (blank, some(after)) = @rest.cut_text(piece) else panic("{@rest} doesn't fit {pattern}")
+    found.push(blank.trim())
+    @rest = after.trim()
+  }
+
+  found
+}
+
+pub fn Words.pass(edit self, text: Str) {
+  after = @rest.strip_prefix(text) else panic("{@rest} doesn't start with {text}")
+  @rest = after.trim()
 }
 
 fn setting_in(header: Str) -> Emptiness {
