@@ -60,8 +60,14 @@ fn check_evidence(shown: Screen, edit words: Words, answer: Answer, browsed: Siz
       check_why_someone(shown, edit words, conclusion)
     }
   } else {
-    check_cast(shown, conclusion)
-    words.rest = ""
+    if answer is :nothing {
+      words.pass("Each conclusion is false in some world. World {browsed + 1} of 8 (↑ ↓) has")
+    } else {
+      words.pass("Imagine a world with")
+    }
+
+    words.pass("nobody but:")
+    check_cast(shown, edit words, conclusion)
   }
 }
 
@@ -225,10 +231,51 @@ fn described(shown: Screen, traits: Str) -> List<Region> {
   }))
 }
 
-fn check_cast(shown: Screen, conclusion: Statement) {
+// The people in the rings refute the conclusion, and are the ones who are introduced.
+fn check_cast(shown: Screen, edit words: Words, conclusion: Statement) {
   cast = Region.all.filter(region => not shown.label(region).is_empty())
   expect model.is_allowed(shown.given, cast) and not model.holds(conclusion, cast)
   expect shown.regions_with("▓").is_empty()
+
+  var strangers = Map.of(cast, person => (shown.label(person), person))
+  for _ in cast {
+    name = words.fill_in("*:")[0]
+    person = strangers.swap_remove(name) else panic("{name} isn't in the rings just once")
+    for group in Group.all {
+      if not model.members(group).has(person) { words.pass("not ") }
+      words.rest = words.rest.trim_prefix("a ").trim_prefix("an ")
+      expect shown.names.group(words.fill_in("* ")[0].trim_suffix(",")) == group
+    }
+  }
+
+  for statement in [shown.given.premises.first, shown.given.premises.second, conclusion] {
+    words.pass(if model.holds(statement, cast) { "True:" } else { "False:" })
+    [quoted, witnesses] = words.fill_in("* (*).") else panic("there are two blanks")
+    expect shown.names.statement(quoted) == statement
+    check_witnesses(shown, witnesses, statement, cast)
+  }
+}
+
+// Checks a remark such as "Ada and Bo aren't". It has to be true, and to settle the statement.
+fn check_witnesses(shown: Screen, remark: Str, statement: Statement, cast: [Region]) {
+  subjects = cast.filter(person => model.members(statement.subject).has(person))
+  if remark.strip_prefix("there are no ") is some(name) {
+    expect shown.names.group(name) == statement.subject and subjects.is_empty()
+    return
+  }
+
+  (list, some(verb)) = remark.cut_last(' ') else panic("{remark} names nobody")
+  spaced = list.replace(",", "").replace(" and ", " ")
+  named = subjects.filter(person => spaced.words().has(shown.label(person)))
+  expect named.size == spaced.words().count()
+  for person in named {
+    expect model.members(statement.predicate).has(person) != verb.ends_with("n't")
+  }
+
+  // An example can prove a "some" or refute an "all". Without one, nobody may be left out.
+  has_example = model.holds(statement, cast) != model.holds(statement, [])
+  expect model.holds(statement, named) == model.holds(statement, cast)
+  expect has_example or named == subjects
 }
 
 fn meets(world: [Region], regions: [Region]) -> Bool { world.any(person => regions.has(person)) }
