@@ -39,6 +39,16 @@ pub fn check(frame: Frame, given: Given, answer: Answer?, browsed: Size = 0) {
   expect words.rest == ""
 }
 
+// After an unclear answer, there's no verdict, and the rings show only what's given.
+pub fn check_asks_again(frame: Frame, given: Given) {
+  shown = Screen(frame)
+  expect shown.given == given
+  check_shading(shown)
+  check_marks(shown)
+  expect not ["✓", "✗", "▓", "★"].any(symbol => frame.text().contains(symbol))
+  expect shown.words.contains("Type one of these:")
+}
+
 fn check_evidence(shown: Screen, edit words: Words, answer: Answer, browsed: Size) {
   valid = conclusions.filter(conclusion => is_right(:conclusion(conclusion), shown.given))
   conclusion = match answer {

@@ -1,0 +1,144 @@
+// Plays generated lessons through the keyboard, beside a plain record of what the student did.
+import extra/term_ui as ui
+import extra/tui { Frame }
+import ./audit
+import ./english { Opening, Verb, Wording }
+import ./logic { Group }
+import ./view
+
+type Move =
+  | conclude(Opening, Verb, is_reversed: Bool)
+  | solve
+  | say_nothing
+  | mistype
+  | enter
+  | escape
+  | switch
+  | turn(Step)
+  | browse(Step)
+
+type Moves = List<Move> where it.size <= 16
+
+data Lesson {
+  number: PuzzleNumber,
+  emptiness: Emptiness,
+  // Every clear answer that was entered, in order.
+  history: List<(PuzzleNumber, Answer)> = [],
+  is_unclear: Bool = false,
+  browsed: Size = 0,
+}
+
+fn Lesson.latest(self, number: PuzzleNumber) -> Answer? {
+  @history.last_where(entry => entry.0 == number).map(entry => entry.1)
+}
+
+fn Lesson.given(self, number: PuzzleNumber) -> Given {
+  Given { premises: Puzzle(number).premises, emptiness: @emptiness }
+}
+
+fn Lesson.has_solved(self, number: PuzzleNumber) -> Bool {
+  @latest(number) is some(answer) and audit.is_right(answer, @given(number))
+}
+
+// Records the move, and returns the keys that make it.
+fn Lesson.play(edit self, move: Move) -> Text {
+  topic = Puzzle(@number).topic
+  match move {
+    :conclude(opening, verb, is_reversed) => {
+      (subject, predicate): (Group, Group) = if is_reversed {
+        (:right, :left)
+      } else {
+        (:left, :right)
+      }
+
+      wording = Wording { opening, subject, verb, predicate }
+      @enter(wording.text(topic), wording.meaning().map(meant => Answer.conclusion(meant)))
+    }
+    :solve => {
+      valid = conclusions.filter(each => audit.is_right(:conclusion(each), @given(@number)))
+      weakest = valid.last() else return @enter("nothing", :nothing)
+      @enter(topic.say(weakest), :conclusion(weakest))
+    }
+    :say_nothing => @enter("nothing", :nothing)
+    :mistype => @enter("nothin", none)
+    :enter => {
+      if @has_solved(@number) and not @is_unclear { @go_to(@number % puzzle_count + 1) }
+      "\r"
+    }
+    :escape => {
+      @is_unclear = false
+      "\x1b"
+    }
+    :switch => {
+      @emptiness = if @emptiness is :never_empty { :may_be_empty } else { :never_empty }
+      "\t"
+    }
+    :turn(:forward) => {
+      @go_to(@number % puzzle_count + 1)
+      "\x0e"
+    }
+    :turn(:back) => {
+      @go_to(if @number == 1 { puzzle_count } else { @number - 1 })
+      "\x10"
+    }
+    :browse(step) => {
+      @browsed = (@browsed + if step is :forward { 1 } else { 7 }) % 8
+      if step is :forward { "\x1b[B" } else { "\x1b[A" }
+    }
+  }
+}
+
+// Ctrl-U first rubs out anything that was handed back.
+fn Lesson.enter(edit self, text: Str, meant: Answer?) -> Text {
+  @is_unclear = meant is none
+  if meant is some(answer) {
+    @history.push((@number, answer))
+    @browsed = 0
+  }
+
+  "\x15{text}\r"
+}
+
+fn Lesson.go_to(edit self, number: PuzzleNumber) {
+  (@number, @is_unclear, @browsed) = (number, false, 0)
+}
+
+fn Lesson.check(self, frame: Frame) {
+  solved = Set.of(@history.map(entry => entry.0)).count(number => @has_solved(number))
+  expect frame.text().lines()[0].contains("Puzzle {@number}/64, {solved} solved")
+  if @is_unclear {
+    audit.check_asks_again(frame, @given(@number))
+  } else {
+    audit.check(frame, @given(@number), @latest(@number), @browsed)
+  }
+}
+
+fn play_lesson(number: PuzzleNumber, emptiness: Emptiness, moves: [Move]) -> App {
+  var app = App(number, emptiness), lesson = Lesson { number, emptiness }
+  var session = ui.Session.new((80, 24))
+  for move in moves {
+    session.send_keys(lesson.play(move), uses_alt: false)
+    lesson.check(session.render((edit provider) => with ui.View = edit provider {
+      view.show(edit app)
+    }))
+  }
+
+  app
+}
+
+test "the screen always shows the latest answer, judged under the current setting" (
+  number: PuzzleNumber,
+  emptiness: Emptiness,
+  moves: Moves,
+) {
+  set_time_limit(120s)
+  _ = play_lesson(number, emptiness, moves)
+}
+
+test "the whole course can be solved, and a switch judges all of it again" {
+  set_time_limit(120s)
+  var moves = List<Move>()
+  for _ in 0..puzzle_count { moves.extend([:solve, :enter]) }
+  moves.extend([:switch, :switch])
+  expect play_lesson(1, each(Emptiness.all), moves).solved_count() == puzzle_count
+}
