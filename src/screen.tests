@@ -22,6 +22,9 @@ data Cell { column: Int, row: Int, glyph: Char, color: Color }
 // The smallest rectangle around some points.
 data Bounds { left: Int, right: Int, top: Int, bottom: Int }
 
+// This is measured in dots, of which a cell has 2 by 4.
+data Circle { x: F64, y: F64, radius: F64 }
+
 const first_body_row = 5
 
 // The column and row of the dot that each bit of a Braille character stands for.
@@ -103,7 +106,7 @@ fn sort_cells(cells: [Cell], colors: Map<Group, Color>) -> (Map<Region, Text>, T
   outlines = cells.filter(cell => cell.is_outline())
   area = Bounds(outlines.map(cell => (cell.column, cell.row)))
   rings = Group.all.map(group => {
-    Bounds(outlines.filter(cell => cell.color == colors[group]).flat_map(cell => cell.dots()))
+    Circle(outlines.filter(cell => cell.color == colors[group]).flat_map(cell => cell.dots()))
   })
 
   regions = Map.of(Region.all, region => {
@@ -142,11 +145,30 @@ fn Bounds.has(self, cell: Cell) -> Bool {
   @left <= cell.column <= @right and @top <= cell.row <= @bottom
 }
 
-// Whether the middle of the cell is in the ellipse that fills these bounds, which are in dots.
-fn Bounds.encircles(self, cell: Cell) -> Bool {
-  across = F64(cell.column * 4 + 1 - @left - @right) / F64(@right - @left)
-  down = F64(cell.row * 8 + 3 - @top - @bottom) / F64(@bottom - @top)
-  across * across + down * down < 1.0
+// This is a least-squares fit. The outermost dots won't do, since a cell where two outlines cross
+// has the dots of both in one color.
+fn Circle.new(dots: [(Int, Int)]) -> Circle {
+  count = F64(dots.size)
+  (mean_x, mean_y) = (F64(dots.sum(dot => dot.0)) / count, F64(dots.sum(dot => dot.1)) / count)
+  var xx = 0.0, xy = 0.0, yy = 0.0, skew_x = 0.0, skew_y = 0.0
+  for dot in dots {
+    (x, y) = (F64(dot.0) - mean_x, F64(dot.1) - mean_y)
+    xx += x * x
+    xy += x * y
+    yy += y * y
+    skew_x += x * (x * x + y * y) / 2.0
+    skew_y += y * (x * x + y * y) / 2.0
+  }
+
+  across = (skew_x * yy - skew_y * xy) / (xx * yy - xy * xy)
+  down = (skew_y * xx - skew_x * xy) / (xx * yy - xy * xy)
+  radius = (across * across + down * down + (xx + yy) / count).sqrt()
+  Circle { x: mean_x + across, y: mean_y + down, radius }
+}
+
+fn Circle.encircles(self, cell: Cell) -> Bool {
+  (across, down) = (F64(cell.column) * 2.0 + 0.5 - @x, F64(cell.row) * 4.0 + 1.5 - @y)
+  across * across + down * down < @radius * @radius
 }
 
 // The middle group is the one that both statements mention.

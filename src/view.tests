@@ -83,6 +83,19 @@ test "an ambiguous answer gets a question" {
   expect screen_after("all bakers are not tall\r").contains("could mean “no bakers are tall” or")
 }
 
+test "the question offers both meanings, with the groups in the order that they were typed" {
+  expect prose(screen_after("every tall person isn't a baker\r")).starts_with(
+    "That could mean “no tall people are bakers” or “some tall people are not bakers”."
+  )
+}
+
+test "a conclusion about the middle group is handed back" {
+  screen = screen_after("all bakers are singers\r")
+  expect screen.contains("So: all bakers are singers") and screen.contains("0 solved")
+  expect prose(screen)
+    .starts_with("A conclusion connects bakers and tall people, and leaves singers out.")
+}
+
 test "a valid conclusion is accepted, and a mistaken nothing is told what follows" {
   expect screen_after("all pirates are brave\r", 2).contains("✓ It follows that all pirates")
   expect screen_after("nothing\r", 2).contains("✗ Something does follow: all pirates")
@@ -189,6 +202,22 @@ test "every screen is still true with the rings below the words" {
   audit_puzzle(Puzzle(each(1..=puzzle_count)), each(Emptiness.all), (38, 50))
 }
 
+test "the rings are true at any size" (
+  number: course.PuzzleNumber,
+  emptiness: Emptiness,
+  wider: u8,
+  taller: u8,
+) {
+  set_time_limit(120s)
+  columns = 38 + Int(wider)
+  rows = Int(taller) / 4 + if columns < 80 { 50 } else { 24 }  // Nothing has to scroll.
+  audit_puzzle(Puzzle(number), emptiness, (columns, rows))
+}
+
+test "the rings are true where two outlines cross at the widest point of one" {
+  audit_puzzle(Puzzle(1), :never_empty, (160, 64))
+}
+
 test "a narrow screen has the rings below the words, and scrolls back for a verdict" {
   narrow = (50, 20)
   expect not screen_after("", size: narrow).contains("  singers")
@@ -242,4 +271,10 @@ test "whatever is pressed, the setting is shown, and only Tab changes it" (actio
     expected = if is_switched { " Groups are NEVER empty" } else { " Groups MAY be empty" }
     expect render(edit session, edit app).starts_with(expected)
   }
+}
+
+test "neither help, scrolling nor a long answer hides the setting on a small screen" {
+  keys = each("?", "nothing\r", "some {"very ".repeat(60)}tall people are bakers\r")
+  size = (each(24, 37, 38, 70, 71), each(1, 2, 5, 6, 7, 12))
+  expect screen_after("\t{keys}{page_down}", size: size).starts_with(" Groups are NEVER empty")
 }
