@@ -5,6 +5,21 @@ test "no pair of statements is repeated or left out" {
   expect pairs.size == puzzle_count and Set.of(pairs).size == 8 * 8
 }
 
+// The traditional letter for its form and the initial of its subject, such as "Al".
+fn code_of(statement: Statement) -> Text {
+  "{["A", "E", "I", "O"][Int(statement.form)]}{statement.subject.name[..1]}"
+}
+
+test "each puzzle keeps its number" {
+  codes = pairs.map(premises => "{code_of(premises.first)}{code_of(premises.second)}")
+  expect codes.chunks(16).map(row => row.join(" ")).join("\n") == """
+    AlIm AlAm AlEm IlAm AlAr AmAm IlEm ElEm ElIm IlEr OlIr AmOr AmEm ElIr OlAm OmIr
+    IlIm EmIr ImOm OmOr EmAm ImEm OlIm ImIr OmEm IlOm ElOm EmEm AmAr ElEr AmIr AmOm
+    EmIm AlEr OlOm ImAr EmOm ImAm AmEr ElAr ElAm OmIm ImEr ElOr AlOm AlIr OmAm OmAr
+    OmEr EmOr OmOm OlOr OlEr OlEm IlAr OlAr EmAr AlOr AmIm ImIm EmEr IlOr IlIr ImOr
+    """
+}
+
 test "each conclusion can be typed in each topic" {
   for topic in topics {
     for conclusion in conclusions {

@@ -45,3 +45,12 @@ test "one mark is enough when it gives every group a member" {
   expect marks(Given { premises, emptiness: :never_empty })
     == [Mark { source: logic.has_members(:left), regions: [:all_three] }]
 }
+
+test "the setting adds no mark that another mark implies" {
+  for given in model.every_given() {
+    drawn = marks(given)
+    for mark in drawn.filter(each => each.source.subject == each.source.predicate) {
+      expect drawn.count(other => other.regions.all(region => mark.regions.has(region))) == 1
+    }
+  }
+}

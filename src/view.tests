@@ -226,6 +226,11 @@ test "a narrow screen has the rings below the words, and scrolls back for a verd
   expect screen_after("", size: (30, 40)).contains("Widen the window")
 }
 
+test "the rings aren't drawn in less room than they need" {
+  screen = screen_after("", size: (37, 50))
+  expect screen.contains("Widen the window") and not screen.contains("░░")
+}
+
 test "the setting is shown on any screen that's wide enough for it" (columns: u8, rows: u8) {
   set_time_limit(120s)
   screen = screen_after("nothing\r\t", size: (Int(columns), Int(rows)))
