@@ -66,13 +66,21 @@ These hold under both settings, for worlds with any number of people. src/meanin
 
 - A conclusion is judged right exactly when it's true in every world that the statements and the setting allow.
 - Every cast makes both statements true and the conclusion false. If groups are never empty, it has someone in each group.
-- "Nothing" is judged right only if no conclusion about the outer groups follows. Otherwise the one that's offered does follow.
-- The verdict that's handed to the screen is the one for the current puzzle, its latest answer and the current setting.
-- In every allowed world, a region that's chosen for shading is empty, and each mark has someone in at least one of its regions. A proof is read from the rings only for a conclusion that follows.
-- Any conclusion that's read from what you type connects the outer groups.
+- "Nothing" is judged right exactly when no conclusion about the outer groups follows. Otherwise the one that's offered does follow.
+- Entering an answer stores just what was read from your text, and only for the current puzzle. Text that can't be read is kept for you to correct, and changes no answer. Nothing else changes one either. Any conclusion that's read connects the outer groups, but that it's the one you meant is only tested.
+- The verdict is the one for the current puzzle, its latest answer and the current setting, and the setting changes only when it's switched. The cast or the proof that's chosen for the rings bears that verdict out.
+- In every allowed world, a region that's chosen for shading is empty, and each mark has someone in at least one of its regions. Whenever the screen asks for shading or marks, it's with the current statements and setting. Turning them into symbols and drawing them is only tested.
+- What a proof picks out in the rings has to be so, and is enough by itself for the conclusion.
+- The reasons that are found for the shade in some regions are among the two statements, and are enough to keep everyone out of it. Asking about the right regions, and putting the reasons into words, is only tested.
 
 ## What's only tested
 
-- For every answer to every puzzle, under both settings, against a separate search of all 256 ways to fill the regions: that the rings leave nothing out and prove every valid conclusion, the symbols and names that each region gets, and what's said about the cast. All of the text has to fit in 80 by 24.
+- **The screen.** Every answer to every puzzle is drawn under both settings, with the rings beside the words at 80 by 24 and below them at 38 by 50. The tests read the statements, the setting, the rings and the words back from the frame, and compare them with a separate search of all 256 ways to fill the regions. The shading and marks have to describe exactly the allowed worlds, each reason in a legend or a proof has to be given and be enough, and all that's said of a cast has to be true. Other sizes are sampled.
+- **Your words.** Generated wordings have to be read as they're meant. When words are added, dropped, changed or swapped, the result has to be refused unless it's still in a phrasebook of clear answers. Arbitrary text is only tested not to cause a crash.
+- **The lesson.** Generated runs of keys are compared with a plain record of the answers, for the screen and the score.
 - That the valid syllogisms are the textbooks' 15, or 24 if groups are never empty.
-- By examples and generated input: that your words are understood as you meant them, the wording of proofs, where things are drawn, that the setting stays visible, the score, the keys and the options.
+- That the setting stays visible, on generated sizes and keys. Help, scrolling, the options and the order of the puzzles have examples.
+
+## What's checked as it runs
+
+That the rings have a proof for a valid conclusion is checked each time that one is shown, and tested for every puzzle. The claims are about calls that return, so they don't rule out a crash.
