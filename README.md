@@ -75,7 +75,7 @@ These hold under both settings, for worlds with any number of people. src/meanin
 
 ## What's only tested
 
-- **The screen.** Every answer to every puzzle is drawn under both settings, with the rings beside the words at 80 by 24 and below them at 38 by 50. The tests read the statements, the setting, the rings and the words back from the frame, and compare them with a separate search of all 256 ways to fill the regions. The shading and marks have to describe exactly the allowed worlds, each reason in a legend or a proof has to be given and be enough, and all that's said of a cast has to be true. Other sizes are sampled.
+- **The screen.** Every answer to every puzzle is drawn under both settings, with the rings beside the words at 80 by 24 and below them at 38 by 50. The tests read the statements, the setting, the rings and the words back from the frame, and compare them with a separate search of all 256 ways to fill the regions. The shading and marks have to describe exactly the allowed worlds, the reasons in a legend or a proof have to come from the statements or the setting and be enough, and all that's said of a cast has to be true. Other sizes are sampled.
 - **Your words.** Generated wordings have to be read as they're meant. When words are added, dropped, changed or swapped, the result has to be refused unless it's still in a phrasebook of clear answers. Arbitrary text is only tested not to cause a crash.
 - **The lesson.** Generated runs of keys are compared with a plain record of the answers, for the screen and the score.
 - That the valid syllogisms are the textbooks' 15, or 24 if groups are never empty.
