@@ -96,6 +96,12 @@ test "a conclusion about the middle group is handed back" {
     .starts_with("A conclusion connects bakers and tall people, and leaves singers out.")
 }
 
+test "an answer that could say that two groups are the same is handed back" {
+  typed = each("all the pirates are the brave people", "every pirate is the brave person")
+  screen = screen_after("{typed}\r", 2)
+  expect screen.contains("So: {typed}") and screen.contains("0 solved")
+}
+
 test "a valid conclusion is accepted, and a mistaken nothing is told what follows" {
   expect screen_after("all pirates are brave\r", 2).contains("✓ It follows that all pirates")
   expect screen_after("nothing\r", 2).contains("✗ Something does follow: all pirates")
