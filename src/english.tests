@@ -89,19 +89,28 @@ pub fn Wording.meaning(self) -> Statement? {
 // The words of a text that carry its meaning, with the verb always in the plural.
 pub fn gist(text: Str) -> Text {
   var kept = List<Text>()
-  for word in text.replace(",", " , ").words() {
+  for word in text.trim().trim_suffix(".").replace(",", " , ").words() {
     match word {
-      // These show that the "no" stood by itself.
-      "," | "a" | "an" | "the" if kept.last() is some("no" | "none") => kept.push(word)
       "of" if kept.last() is some("no" | "none") => kept[kept.size - 1] = "none of"
-      "," | "a" | "an" | "the" | "of" | "so" | "." => {}
+      _ if is_filler(word, kept.last()) => {}
       "is" => kept.push("are")
-      "aren't" | "isn’t" => kept.push("are not")
+      "aren't" | "isn’t" => kept.extend(["are", "not"])
       else => kept.push(word)
     }
   }
 
   kept.join(" ")
+}
+
+// Whether the word adds nothing where it stands. Anywhere else, it counts.
+fn is_filler(word: Str, previous: Str?) -> Bool {
+  match word {
+    "so" => previous is none
+    "," => previous is not some("no" | "none")
+    "of" | "the" => previous is some("all" | "every" | "some" | "none of")
+    "a" | "an" => previous is some("all" | "every" | "some" | "none of" | "are" | "not")
+    else => false
+  }
 }
 
 // The gist of every answer that's clear, with what it means.
