@@ -34,6 +34,7 @@ pub fn on_problem(problem: Problem, topic: Topic) -> List<Paragraph> {
       weak = topic.say(Statement(:some_are_not, subject, predicate))
       "That could mean “{strong}” or “{weak}”. Which is it?"
     }
+    :the_after_the_verb => "A “the” after the verb could mean the whole group. Say it without one."
   }
 
   [Paragraph(message, :caution), gap] + question(topic)

@@ -10,6 +10,8 @@ pub type Problem =
   | not_the_outer_groups
   // "All bakers are not tall" can mean that none are, or only that some aren't.
   | ambiguous(subject: Group, predicate: Group)
+  // "All bakers are the tall people" can mean that the two groups are the same.
+  | the_after_the_verb
 
 type Quantifier = all_of | not_all_of | some_of | none_of
 
@@ -31,12 +33,14 @@ pub fn read_answer(typed: Str, topic: Topic) -> Answer {
   verb_at = clause.find_where(word => word is "are" | "is") else fail Problem.not_a_statement
   after_verb = clause[verb_at + 1..]
   is_negated = after_verb is ["not", ..]
+  predicate_words = without_leading(after_verb, ["not"])
   subject = read_group(without_leading(clause[..verb_at], ["of"]), topic)
-  predicate = read_group(without_leading(after_verb, ["not"]), topic)
+  predicate = read_group(predicate_words, topic)
   if (subject, predicate) is not (:left, :right) | (:right, :left) {
     fail Problem.not_the_outer_groups
   }
 
+  if predicate_words is ["the", ..] { fail Problem.the_after_the_verb }
   form = form_of(quantifier, is_negated) else fail Problem.ambiguous(subject, predicate)
   :conclusion(Statement(form, subject, predicate))
 }

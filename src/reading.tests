@@ -67,6 +67,12 @@ test "a no that stands by itself isn't read as part of the statement" {
   expect heard(typed) fails :not_a_statement
 }
 
+test "a the is skipped before the verb, but not after it" {
+  expect heard("all the bakers are tall") == "all bakers are tall"
+  expect heard("all bakers are the tall people") fails :the_after_the_verb
+  expect heard("some tall people aren't the bakers") fails :the_after_the_verb
+}
+
 test "a conclusion has to connect the outer groups" {
   expect heard("all bakers are singers") fails :not_the_outer_groups
   expect heard("all bakers are bakers") fails :not_the_outer_groups

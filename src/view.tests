@@ -100,6 +100,7 @@ test "an answer that could say that two groups are the same is handed back" {
   typed = each("all the pirates are the brave people", "every pirate is the brave person")
   screen = screen_after("{typed}\r", 2)
   expect screen.contains("So: {typed}") and screen.contains("0 solved")
+  expect prose(screen).starts_with("A “the” after the verb could mean the whole group.")
 }
 
 test "a valid conclusion is accepted, and a mistaken nothing is told what follows" {
