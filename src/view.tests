@@ -5,6 +5,7 @@ import ./model
 const up = "\x1b[A"
 const down = "\x1b[B"
 const page_down = "\x1b[6~"
+const home = "\x1b[H"
 const f1 = "\x1bOP"
 const next = "\x0e"
 const previous = "\x10"
@@ -231,6 +232,11 @@ test "a narrow screen has the rings below the words, and scrolls back for a verd
   expect screen_after("{page_down}{page_down}", size: narrow).contains("  singers")
   expect screen_after("{page_down}{page_down}nothing\r", size: narrow).contains("✓")
   expect screen_after("", size: (30, 40)).contains("Widen the window")
+}
+
+test "an answer that's handed back again is explained again, after scrolling" {
+  keys = "bakers are tall\r{page_down}{page_down}{home}most \r"
+  expect screen_after(keys, size: (50, 20)).contains("I can't read that")
 }
 
 test "the rings aren't drawn in less room than they need" {
