@@ -9,6 +9,7 @@ const home = "\x1b[H"
 const f1 = "\x1bOP"
 const next = "\x0e"
 const previous = "\x10"
+const rub_out = "\x15"
 const escape = "\x1b"
 
 // Returns the text on the screen after these keys are typed.
@@ -288,6 +289,28 @@ test "whatever is pressed, the setting is shown, and only Tab changes it" (actio
     session.send_keys(action.keys, uses_alt: false)
     expected = if is_switched { " Groups are NEVER empty" } else { " Groups MAY be empty" }
     expect render(edit session, edit app).starts_with(expected)
+  }
+}
+
+type Actions = List<Action> where it.size <= 8
+
+test "the reply to an answer is in view, whatever came before it" (
+  actions: Actions,
+  is_narrow: Bool,
+) {
+  size = if is_narrow { (50, 20) } else { (80, 14) }
+  before = actions.map(action => action.keys).join("")
+  for answer in ["nothing", "some knights are shy", "sóme"] {
+    var app = App(6, :may_be_empty), session = ui.Session.new(size)
+    session.send_keys(before, uses_alt: false)
+
+    // The second time, the reply is the same as the one that was scrolled away.
+    for _ in 0..2 {
+      session.send_keys("{page_down}{rub_out}{answer}\r")
+      screen = render(edit session, edit app)
+      opening = Scene(app).said[0]
+      expect screen.lines()[5].contains("{opening.lead} {opening.text.first_bytes(20)}")
+    }
   }
 }
 
