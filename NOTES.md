@@ -24,4 +24,5 @@
 - A cast has one to three people, and leaves a group empty only if no other cast would do.
 - A mark that the setting adds is left off the rings when another mark already implies it.
 - The puzzles always come in the same order, and the first follows the last.
+- Enter, or any change in what the tutor says, scrolls back to the top.
 - The setting needs 24 columns to be shown whole, and the rings need 38. On a narrow screen the rings go below the words.

@@ -92,7 +92,10 @@ fn answer_line(edit app: App) {
 
   ui.row(gap: 1, () => {
     ui.label("So:", style: Style { bold: true })
-    if ui.text_input("answer", edit app.draft, placeholder: placeholder) { app.submit() }
+    if ui.text_input("answer", edit app.draft, placeholder: placeholder) {
+      app.submit()
+      ui.scroll_to("body", 0)  // The reply has to be seen, even if it's the same as the last.
+    }
   })
 }
 
