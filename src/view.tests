@@ -9,6 +9,7 @@ const home = "\x1b[H"
 const f1 = "\x1bOP"
 const next = "\x0e"
 const previous = "\x10"
+const backspace = "\x7f"
 const rub_out = "\x15"
 const escape = "\x1b"
 
@@ -79,6 +80,13 @@ test "a slip is left to be corrected, and hides the last verdict" {
   expect not screen.contains("✓")
   expect screen_after("{typed}l\r").contains("✗ It doesn't follow")
   expect screen_after("{typed}{escape}") == screen_after("nothing\r")
+}
+
+test "once a slip is rubbed out, Enter brings the last verdict back, and then moves on" {
+  typed = "nothing\rx\r{backspace}"
+  expect screen_after(typed).contains("I can't read that")
+  expect screen_after("{typed}\r") == screen_after("nothing\r")
+  expect screen_after("{typed}\r\r").contains("Puzzle 2/64")
 }
 
 test "an ambiguous answer gets a question" {
