@@ -75,6 +75,9 @@ pub fn App.submit(edit self) {
     identical(@answers, old @answers) and @problem == problem and @draft == typed
   }
 
+  // Enter never leaves the tutor objecting to text that isn't there.
+  claim if @problem is not none { not @draft.is_blank() }
+
   claim every other: PuzzleNumber {
     other == old @number or @answers.get(other) == (old @answers).get(other)
   }

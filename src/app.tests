@@ -11,6 +11,7 @@ type Move =
   | solve
   | say_nothing
   | mistype
+  | rub_out
   | enter
   | escape
   | switch
@@ -25,6 +26,8 @@ data Lesson {
   // Every clear answer that was entered, in order.
   history: List<(PuzzleNumber, Answer)> = [],
   is_unclear: Bool = false,
+  // Whether the text that was handed back has since been deleted.
+  is_rubbed_out: Bool = false,
   browsed: Size = 0,
 }
 
@@ -61,8 +64,13 @@ fn Lesson.play(edit self, move: Move) -> Text {
     }
     :say_nothing => @enter("nothing", :nothing)
     :mistype => @enter("nothin", none)
+    :rub_out => {
+      @is_rubbed_out = true
+      "\x15"
+    }
     :enter => {
       if @has_solved(@number) and not @is_unclear { @go_to(@number % puzzle_count + 1) }
+      if @is_rubbed_out { @is_unclear = false }
       "\r"
     }
     :escape => {
@@ -90,7 +98,7 @@ fn Lesson.play(edit self, move: Move) -> Text {
 
 // Ctrl-U first rubs out anything that was handed back.
 fn Lesson.enter(edit self, text: Str, meant: Answer?) -> Text {
-  @is_unclear = meant is none
+  (@is_unclear, @is_rubbed_out) = (meant is none, false)
   if meant is some(answer) {
     @history.push((@number, answer))
     @browsed = 0
