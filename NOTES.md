@@ -17,7 +17,7 @@
 - A conclusion that mentions the middle group, or one group twice, is handed back and not judged.
 - An opening "no" or "none" that's followed by a comma or an article, as in "No, bakers are tall", is handed back, since it could be a reply and not part of the statement. Other commas are ignored.
 - A "the" after the verb, as in "all bakers are the tall people", is handed back, since it could mean the whole group.
-- What can't be read stays in the input to be corrected, and hides the last verdict until then. It doesn't change the score.
+- What can't be read stays in the input to be corrected, and doesn't change the score. The tutor's objection stays up while I retype, and hides the last verdict until I enter an answer or an empty line, press Esc or leave the puzzle.
 - A mistaken "nothing" is shown the strongest conclusion that follows, with its proof. No cast could refute it.
 - A puzzle counts as solved while its latest answer is right under the current setting, however many tries that took.
 - When the other setting would reverse a verdict, the tutor says so.

@@ -61,8 +61,8 @@ pub fn App.solved_count(self) -> Size {
   @answers.count((number, answer) => judge(answer, Puzzle(number).given(@emptiness)).is_right())
 }
 
-// With nothing typed, this moves on from a solved puzzle. A draft that can't be read is kept, so
-// that the student can correct it.
+// A draft that can't be read is kept, so that the student can correct it. With nothing typed, this
+// puts away the help and any problem, or if neither is showing, moves on from a solved puzzle.
 pub fn App.submit(edit self) {
   spec typed = old @draft
   spec topic = Puzzle(old @number).topic
@@ -84,7 +84,7 @@ pub fn App.submit(edit self) {
 
   was_help_open = replace(edit @is_help_open, false)
   if @draft.is_blank() {
-    if @is_solved() and not was_help_open { @turn(:forward) }
+    if @is_solved() and not was_help_open { @turn(:forward) } else { @clear_draft() }
     return
   }
 
