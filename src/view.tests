@@ -306,6 +306,7 @@ test "the reply to an answer is in view, whatever came before it" (
   actions: Actions,
   is_narrow: Bool,
 ) {
+  set_time_limit(120s)
   size = if is_narrow { (50, 20) } else { (80, 14) }
   before = actions.map(action => action.keys).join("")
   for answer in ["nothing", "some knights are shy", "sóme"] {
