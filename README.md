@@ -55,21 +55,21 @@ Everyday wordings work too, such as `not every baker is tall`. But `all bakers a
 | Ctrl-N, Ctrl-P | Goes to the next or the previous puzzle |
 | Esc | Clears what you've typed |
 | PgUp, PgDn | Scrolls, on a small screen |
-| F1 or ? | Shows the help |
+| F1, or ? on an empty line | Shows the help |
 | Ctrl-Q | Quits |
 
 In the rings, `░` must be empty, `●` must be occupied, and someone is in at least one of the regions marked `x?`. The parts that prove a conclusion become `▓` and `★`.
 
 ## What's proved
 
-These hold under both settings, for worlds with any number of people. src/meaning.stet defines what "true" and "follows" mean.
+These hold under both settings, for worlds with any number of people. src/meaning.stet defines what "true" and "follows" mean. The proofs cover what the tutor decides, and stop short of the keys and the screen. So it's only tested that each key does its job, and that the statements, the setting, the ✓ or ✗ and the score are shown correctly.
 
 - A conclusion is judged right exactly when it's true in every world that the statements and the setting allow.
 - Every cast makes both statements true and the conclusion false. If groups are never empty, it has someone in each group.
 - "Nothing" is judged right exactly when no conclusion about the outer groups follows. Otherwise the one that's offered does follow.
-- Entering an answer stores just what was read from your text, and only for the current puzzle. Text that can't be read is kept for you to correct, and changes no answer. Nothing else changes one either. Any conclusion that's read connects the outer groups, but that it's the one you meant is only tested.
-- The verdict is the one for the current puzzle, its latest answer and the current setting, and the setting changes only when it's switched. The cast or the proof that's chosen for the rings bears that verdict out.
-- In every allowed world, a region that's chosen for shading is empty, and each mark has someone in at least one of its regions. Whenever the screen asks for shading or marks, it's with the current statements and setting. Turning them into symbols and drawing them is only tested.
+- Entering an answer stores just what was read from your text, and only for the current puzzle. Text that can't be read is kept for you to correct, and changes no answer. Nor does turning to another puzzle or switching the setting. After Enter, the tutor never objects to an empty line. Any conclusion that's read connects the outer groups, but that it's the one you meant is only tested.
+- The verdict is the one for the current puzzle, its latest answer and the current setting. Answering or turning to another puzzle never changes the setting. The cast or the proof that's chosen for the rings bears that verdict out.
+- In every allowed world, a region that's chosen for shading is empty, and each mark has someone in at least one of its regions. Whenever the screen asks for shading or marks, it's with the current statements and setting. That none is left out, and that they're drawn in the right places, is only tested.
 - What a proof picks out in the rings has to be so, and is enough by itself for the conclusion.
 - The reasons that are found for the shade in some regions are among the two statements, and are enough to keep everyone out of it. Asking about the right regions, and putting the reasons into words, is only tested.
 
@@ -79,7 +79,7 @@ These hold under both settings, for worlds with any number of people. src/meanin
 - **Your words.** Generated wordings have to be read as they're meant. When words are added, dropped, changed or swapped, the result has to be refused unless it's still in a phrasebook of clear answers. Arbitrary text is only tested not to cause a crash.
 - **The lesson.** Generated runs of keys are compared with a plain record of the answers, for the screen and the score.
 - That the valid syllogisms are the textbooks' 15, or 24 if groups are never empty.
-- That the setting stays visible, on generated sizes and keys. Help, scrolling, the options and the order of the puzzles have examples.
+- That the setting stays visible, on generated sizes and keys, and that the reply to an answer comes into view on a small screen. Help, scrolling, the options and the order of the puzzles have examples.
 
 ## What's checked as it runs
 
