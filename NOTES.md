@@ -2,8 +2,11 @@
 
 ## Open questions
 - **May groups be empty at the start?** The spec names the setting but not its default. They may, as in modern logic.
-- **What counts as connecting the outer groups?** One of eight statements: all, no, some or some-not, in either direction. Opposites of groups, as in "some non-bakers are not tall", aren't part of the language, so "nothing" is right exactly when none of the eight follows.
+- **What counts as connecting the outer groups?** One of eight statements: all, no, some or some-not, in either direction. Opposites of groups, as in "some non-bakers are not tall", aren't part of the language, so "nothing" is right exactly when none of the eight follows. So in puzzles 25, 27, 37 and 49, and in 8, 28, 30 and 61 if groups are never empty, "nothing" is right although someone has to be in neither outer group. The tutor doesn't mention that.
 - **Is a weak conclusion right?** Yes. "Some" is accepted whenever it follows, even if "all" does too.
+- **Should any other comma get an answer handed back?** Only one after an opening "no" or "none" does. So "Not, all pirates are brave" is judged as "not all pirates are brave", even if it was a slip for "No, all…".
+- **Should a tiny window be refused?** It isn't. The spec has the setting always visible, but it's cut short below 24 columns, to "Groups ar…" at 12. With too few rows, such as 6 at 80 columns or 10 at 24, no verdict is shown, and nothing says why.
+- **Should progress be saved?** It isn't, and Ctrl-Q quits without asking.
 
 ## Rules that must always hold
 1. I'm told that my conclusion follows only if it's true in every world that the statements allow, and whenever it is, I'm told so.
