@@ -92,7 +92,7 @@ pub fn gist(text: Str) -> Text {
   for word in text.trim().trim_suffix(".").replace(",", " , ").words() {
     match word {
       "of" if kept.last() is some("no" | "none") => kept[kept.size - 1] = "none of"
-      _ if is_filler(word, kept.last()) => {}
+      _ if is_filler(word, kept) => {}
       "is" => kept.push("are")
       "aren't" | "isn’t" => kept.extend(["are", "not"])
       else => kept.push(word)
@@ -103,10 +103,11 @@ pub fn gist(text: Str) -> Text {
 }
 
 // Whether the word adds nothing where it stands. Anywhere else, it counts.
-fn is_filler(word: Str, previous: Str?) -> Bool {
+fn is_filler(word: Str, kept: [Text]) -> Bool {
+  previous = kept.last()
   match word {
     "so" => previous is none
-    "," => previous is not some("no" | "none")
+    "," => previous is not some("no" | "none") and kept is not ["not"]
     "of" | "the" => previous is some("all" | "every" | "some" | "none of")
     "a" | "an" => previous is some("all" | "every" | "some" | "none of" | "are" | "not")
     else => false

@@ -23,6 +23,8 @@ const ways_to_say_nothing = [
   "no conclusion",
 ]
 
+const no_break_spaces = ["\u{a0}", "\u{2007}", "\u{202f}"]
+
 pub fn read_answer(typed: Str, topic: Topic) -> Answer {
   claim if succeeds and result is :conclusion(statement) { statement.links(:left, :right) }
 
@@ -57,12 +59,15 @@ table form_of(quantifier: Quantifier, is_negated: Bool) -> Form? {
 }
 
 // The words in lower case, without an opening "so" or a closing full stop. Commas are dropped too,
-// except where one parts a "no" from what follows, as in "No, bakers are tall".
+// except where one parts an opening "no" or "not" from what follows, as in "No, bakers are tall".
 fn words_of(typed: Str) -> List<Text> {
-  plain = typed.lower_ascii().replace("’", "'").replace("n't", " not").replace(",", " , ")
+  var plain = typed.lower_ascii().replace("’", "'").replace("n't", " not").replace(",", " , ")
+  for space in no_break_spaces { plain = plain.replace(space, " ") }
+
   var words = List<Text>()
   for word in plain.trim().trim_suffix(".").trim_suffix("!").words() {
-    if word != "," or words.last() is some("no" | "none") { words.push(word) }
+    is_after_reply = without_leading(words, ["so", "therefore"]) is ["no" | "none" | "not"]
+    if word != "," or is_after_reply { words.push(word) }
   }
 
   without_leading(words, ["so", "therefore"])

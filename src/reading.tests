@@ -67,6 +67,13 @@ test "a no that stands by itself isn't read as part of the statement" {
   expect heard(typed) fails :not_a_statement
 }
 
+test "nor is a not that stands by itself" {
+  typed =
+    each("Not, all bakers are tall", "so not,every baker is tall", "not , all bakers are tall")
+  expect heard(typed) fails :not_a_statement
+  expect heard("not all, bakers are not, tall") == "some bakers are tall"
+}
+
 test "a the is skipped before the verb, but not after it" {
   expect heard("all the bakers are tall") == "all bakers are tall"
   expect heard("all bakers are the tall people") fails :the_after_the_verb
@@ -109,6 +116,7 @@ table Dressing | before: Str   | space: Str | after: Str {
   formal       | "Therefore, " | " "        | "."
   eager        | "So "         | " "        | "!"
   loose        | "  so,"       | "   "      | " . "
+  pasted       | "\u{202f}"    | "\u{a0}"   | ".\u{2007}"
 }
 
 test "any wording is read as it's meant, in any puzzle" (

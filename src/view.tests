@@ -113,6 +113,15 @@ test "an answer that could say that two groups are the same is handed back" {
   expect prose(screen).starts_with("A “the” after the verb could mean the whole group.")
 }
 
+test "a comma after an opening not gets the answer handed back" {
+  screen = screen_after("Not, all pirates are brave\r", 2)
+  expect screen.contains("So: Not, all pirates are brave") and screen.contains("I can't read that")
+}
+
+test "a pasted no-break space counts as a space" {
+  expect screen_after("\x1b[200~all pirates are\u{a0}brave\x1b[201~\r", 2).contains("✓ It follows")
+}
+
 test "a valid conclusion is accepted, and a mistaken nothing is told what follows" {
   expect screen_after("all pirates are brave\r", 2).contains("✓ It follows that all pirates")
   expect screen_after("nothing\r", 2).contains("✗ Something does follow: all pirates")
