@@ -1,6 +1,6 @@
 // The state of a lesson, and what the student can do to it. This module knows nothing about the
 // screen.
-import ./course { Puzzle, PuzzleNumber, puzzle_count }
+import ./course { Puzzle, PuzzleNumber }
 import ./judging { Answer, Verdict, judge }
 import ./logic { Emptiness, Given, conclusions }
 import ./reading { Problem, read_answer }
@@ -13,6 +13,8 @@ pub table Step | offset: i8 {
 // No verdict is stored. Each is worked out when it's needed, so none can outlive its setting.
 pub type App {
   pub readonly emptiness: Emptiness,
+  // The state is copied at every key, and there may be a great many of these.
+  puzzles: Frozen<List<Puzzle>>,
   number: PuzzleNumber,
   pub draft: Text = "",
   // The latest answer to each puzzle that has had one.
@@ -23,16 +25,28 @@ pub type App {
   pub readonly browsed: Size = 0,
   pub is_help_open: Bool = false,
 }
+  claim @number <= @puzzles.size
+
   // An answer changes only when one is entered, and the setting only when it's switched.
   claim every method except [submit] { identical(@answers, old @answers) }
   claim every method except [switch_emptiness] { @emptiness == old @emptiness }
 
-pub fn App.new(number: PuzzleNumber, emptiness: Emptiness) -> App { App { number, emptiness } }
+pub fn App.new(
+  number: PuzzleNumber,
+  emptiness: Emptiness,
+  take puzzles: List<Puzzle> = course.built_in,
+) -> App {
+  require number <= puzzles.size
 
-pub fn App.puzzle(self) -> Puzzle { Puzzle(@number) }
+  App { number, emptiness, puzzles: Frozen.of(puzzles) }
+}
+
+pub fn App.puzzle(self) -> Puzzle { @puzzles[@number - 1] }
+
+pub fn App.puzzle_count(self) -> Size { @puzzles.size }
 
 pub fn App.given(self) -> Given {
-  claim result.premises == Puzzle(@number).premises and result.emptiness == @emptiness
+  claim result.premises == @puzzles[@number - 1].premises and result.emptiness == @emptiness
 
   @puzzle().given(@emptiness)
 }
@@ -58,14 +72,16 @@ pub fn App.is_close_call(self) -> Bool {
 pub fn App.is_solved(self) -> Bool { @verdict() is some(verdict) and verdict.is_right() }
 
 pub fn App.solved_count(self) -> Size {
-  @answers.count((number, answer) => judge(answer, Puzzle(number).given(@emptiness)).is_right())
+  @answers.count(
+    (number, answer) => judge(answer, @puzzles[number - 1].given(@emptiness)).is_right()
+  )
 }
 
 // A draft that can't be read is kept, so that the student can correct it. With nothing typed, this
 // puts away the help and any problem, or if neither is showing, moves on from a solved puzzle.
 pub fn App.submit(edit self) {
   spec typed = old @draft
-  spec topic = Puzzle(old @number).topic
+  spec topic = (old self).puzzle().topic
   claim if typed.is_blank() { identical(@answers, old @answers) } else { @number == old @number }
   claim if not typed.is_blank() and read_answer(typed, topic) returns answer {
     @answers.get(@number) == answer and @problem is none and @draft.is_empty()
@@ -100,7 +116,7 @@ pub fn App.submit(edit self) {
 
 // Goes to a neighboring puzzle. The first comes after the last.
 pub fn App.turn(edit self, step: Step) {
-  @number = (@number - 1 + step.offset).floor_mod(puzzle_count) + 1
+  @number = (@number - 1 + step.offset).floor_mod(@puzzles.size) + 1
   @browsed = 0
   @clear_draft()
 }

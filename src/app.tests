@@ -2,6 +2,7 @@
 import extra/term_ui as ui
 import extra/tui { Frame }
 import ./audit
+import ./course { BuiltInNumber, built_in_count }
 import ./english { Opening, Verb, Wording }
 import ./logic { Group }
 import ./view
@@ -21,25 +22,25 @@ type Move =
 type Moves = List<Move> where it.size <= 16
 
 data Lesson {
-  number: PuzzleNumber,
+  number: BuiltInNumber,
   emptiness: Emptiness,
   // Every clear answer that was entered, in order.
-  history: List<(PuzzleNumber, Answer)> = [],
+  history: List<(BuiltInNumber, Answer)> = [],
   is_unclear: Bool = false,
   // Whether the text that was handed back has since been deleted.
   is_rubbed_out: Bool = false,
   browsed: Size = 0,
 }
 
-fn Lesson.latest(self, number: PuzzleNumber) -> Answer? {
+fn Lesson.latest(self, number: BuiltInNumber) -> Answer? {
   @history.last_where(entry => entry.0 == number).map(entry => entry.1)
 }
 
-fn Lesson.given(self, number: PuzzleNumber) -> Given {
+fn Lesson.given(self, number: BuiltInNumber) -> Given {
   Given { premises: Puzzle(number).premises, emptiness: @emptiness }
 }
 
-fn Lesson.has_solved(self, number: PuzzleNumber) -> Bool {
+fn Lesson.has_solved(self, number: BuiltInNumber) -> Bool {
   @latest(number) is some(answer) and audit.is_right(answer, @given(number))
 }
 
@@ -69,7 +70,7 @@ fn Lesson.play(edit self, move: Move) -> Text {
       "\x15"
     }
     :enter => {
-      if @has_solved(@number) and not @is_unclear { @go_to(@number % puzzle_count + 1) }
+      if @has_solved(@number) and not @is_unclear { @go_to(@number % built_in_count + 1) }
       if @is_rubbed_out { @is_unclear = false }
       "\r"
     }
@@ -82,11 +83,11 @@ fn Lesson.play(edit self, move: Move) -> Text {
       "\t"
     }
     :turn(:forward) => {
-      @go_to(@number % puzzle_count + 1)
+      @go_to(@number % built_in_count + 1)
       "\x0e"
     }
     :turn(:back) => {
-      @go_to(if @number == 1 { puzzle_count } else { @number - 1 })
+      @go_to(if @number == 1 { built_in_count } else { @number - 1 })
       "\x10"
     }
     :browse(step) => {
@@ -107,7 +108,7 @@ fn Lesson.enter(edit self, text: Str, meant: Answer?) -> Text {
   "\x15{text}\r"
 }
 
-fn Lesson.go_to(edit self, number: PuzzleNumber) {
+fn Lesson.go_to(edit self, number: BuiltInNumber) {
   (@number, @is_unclear, @browsed) = (number, false, 0)
 }
 
@@ -121,7 +122,7 @@ fn Lesson.check(self, frame: Frame) {
   }
 }
 
-fn play_lesson(number: PuzzleNumber, emptiness: Emptiness, moves: [Move]) -> App {
+fn play_lesson(number: BuiltInNumber, emptiness: Emptiness, moves: [Move]) -> App {
   var app = App(number, emptiness), lesson = Lesson { number, emptiness }
   var session = ui.Session.new((80, 24))
   for move in moves {
@@ -135,7 +136,7 @@ fn play_lesson(number: PuzzleNumber, emptiness: Emptiness, moves: [Move]) -> App
 }
 
 test "the screen always shows the latest answer, judged under the current setting" (
-  number: PuzzleNumber,
+  number: BuiltInNumber,
   emptiness: Emptiness,
   moves: Moves,
 ) {
@@ -146,7 +147,18 @@ test "the screen always shows the latest answer, judged under the current settin
 test "the whole course can be solved, and a switch judges all of it again" {
   set_time_limit(120s)
   var moves = List<Move>()
-  for _ in 0..puzzle_count { moves.extend([:solve, :enter]) }
+  for _ in 0..built_in_count { moves.extend([:solve, :enter]) }
   moves.extend([:switch, :switch])
-  expect play_lesson(1, each(Emptiness.all), moves).solved_count() == puzzle_count
+  expect play_lesson(1, each(Emptiness.all), moves).solved_count() == built_in_count
+}
+
+test "a lesson goes round the puzzles that it's given, and judges each by its own statements" {
+  var app =
+    App(2, :may_be_empty, [Puzzle { ..Puzzle(2), number: 1 }, Puzzle { ..Puzzle(1), number: 2 }])
+  for answer in ["nothing", "", "all pirates are brave"] {
+    app.draft = answer
+    app.submit()
+  }
+
+  expect app.number == 1 and app.solved_count() == 2 and app.puzzle_count() == 2
 }

@@ -1,17 +1,21 @@
-// The puzzles that the student works through: every possible pair of statements, once each.
+// Puzzles, and the built-in course of them, which has every possible pair of statements once.
 import random
 import ./logic { Emptiness, Form, Given, Group, Premises, Statement }
 import ./wording { Topic }
 
-pub const puzzle_count = 64
+pub const built_in_count = 64
 
-pub type PuzzleNumber = Int where 1 <= it <= puzzle_count
+pub type BuiltInNumber = Int where 1 <= it <= built_in_count
+
+pub type PuzzleNumber = Size where it >= 1
 
 pub data Puzzle { number: PuzzleNumber, premises: Premises, topic: Topic }
 
-pub fn Puzzle.new(number: PuzzleNumber) -> Puzzle {
+pub fn Puzzle.new(number: BuiltInNumber) -> Puzzle {
   Puzzle { number, premises: pairs[number - 1], topic: topics[(number - 1) % topics.size] }
 }
+
+pub const built_in = List.filled_by(built_in_count, at => Puzzle(at + 1))
 
 pub fn Puzzle.given(self, emptiness: Emptiness) -> Given {
   Given { premises: @premises, emptiness }

@@ -2,7 +2,7 @@ import ./logic { conclusions }
 import ./reading { read_answer }
 
 test "no pair of statements is repeated or left out" {
-  expect pairs.size == puzzle_count and Set.of(pairs).size == 8 * 8
+  expect pairs.size == built_in_count and Set.of(pairs).size == 8 * 8
 }
 
 // The traditional letter for its form and the initial of its subject, such as "Al".
@@ -29,6 +29,6 @@ test "each conclusion can be typed in each topic" {
 }
 
 test "the people in a cast have different names" {
-  puzzle = Puzzle(each(1..=puzzle_count))
+  puzzle = Puzzle(each(1..=built_in_count))
   expect Set.of([0, 1, 2].map(at => puzzle.character(at))).size == 3
 }

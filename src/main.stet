@@ -7,13 +7,13 @@ import screen_io { ScreenIo }
 import terminal
 import extra/term_ui as ui
 import ./app { App }
-import ./course { PuzzleNumber }
+import ./course { BuiltInNumber }
 import ./view
 
 // A logic tutor. Type what follows from two statements, and see it proved or refuted.
 data Options {
-  puzzle: PuzzleNumber = 1,  // start at this puzzle
-  never_empty: Bool,         // start with the setting that every group has a member
+  puzzle: BuiltInNumber = 1,  // start at this puzzle
+  never_empty: Bool,          // start with the setting that every group has a member
 }
 
 Options is cli.Cli

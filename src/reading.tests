@@ -1,4 +1,4 @@
-import ./course { Puzzle, PuzzleNumber }
+import ./course { Puzzle, BuiltInNumber }
 import ./english { Wording }
 import ./logic { conclusions }
 
@@ -121,7 +121,7 @@ table Dressing | before: Str   | space: Str | after: Str {
 
 test "any wording is read as it's meant, in any puzzle" (
   wording: Wording,
-  number: PuzzleNumber,
+  number: BuiltInNumber,
   dressing: Dressing,
   is_shouted: Bool,
 ) {

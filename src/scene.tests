@@ -1,13 +1,13 @@
 // These go through every answer to every puzzle under both settings, and compare what the student
 // is shown with the model.
-import ./course { PuzzleNumber, puzzle_count }
+import ./course { BuiltInNumber, built_in_count }
 import ./logic { Emptiness, Region, conclusions }
 import ./model
 import ./rings { Look }
 
 fn every_start() -> List<App> {
   var apps = List<App>()
-  for number in 1..=puzzle_count {
+  for number in 1..=built_in_count {
     for emptiness in Emptiness.all { apps.push(App(number, emptiness)) }
   }
 

@@ -2,7 +2,7 @@
 import extra/term_ui as ui
 import extra/tui { Style }
 import ./app { App }
-import ./course { Puzzle, puzzle_count }
+import ./course { Puzzle }
 import ./diagram
 import ./feedback { Paragraph, Tone }
 import ./help
@@ -72,7 +72,7 @@ fn header(app: App) {
     ui.label(" {setting_label(app.emptiness)} ", style: Style { bold: true })
     ui.row(width: :fill, gap: 1, () => {
       ui.label("Three Rings of Reasoning", align: :center, width: :fill)
-      ui.label("Puzzle {app.puzzle().number}/{puzzle_count}, {app.solved_count()} solved ")
+      ui.label("Puzzle {app.puzzle().number}/{app.puzzle_count()}, {app.solved_count()} solved ")
     })
   })
 }

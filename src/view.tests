@@ -1,5 +1,6 @@
 // A Session runs the view with no terminal.
 import ./audit
+import ./course { built_in_count }
 import ./model
 
 const up = "\x1b[A"
@@ -14,7 +15,7 @@ const rub_out = "\x15"
 const escape = "\x1b"
 
 // Returns the text on the screen after these keys are typed.
-fn screen_after(keys: Str, puzzle: course.PuzzleNumber = 1, size: (Int, Int) = (80, 24)) -> Text {
+fn screen_after(keys: Str, puzzle: course.BuiltInNumber = 1, size: (Int, Int) = (80, 24)) -> Text {
   var app = App(puzzle, :may_be_empty), session = ui.Session.new(size)
   session.send_keys(keys, uses_alt: false)
   render(edit session, edit app)
@@ -185,7 +186,7 @@ test "the setting adds marks of its own" {
 }
 
 test "all that the tutor says fits on a screen of 80 by 24" {
-  for number in 1..=puzzle_count {
+  for number in 1..=built_in_count {
     answers =
       ["", "nothing"] + logic.conclusions.map(conclusion => Puzzle(number).topic.say(conclusion))
     for emptiness in Emptiness.all {
@@ -221,15 +222,15 @@ fn audit_puzzle(puzzle: Puzzle, emptiness: Emptiness, size: (Int, Int)) {
 }
 
 test "every screen is true to its statements and its setting" {
-  audit_puzzle(Puzzle(each(1..=puzzle_count)), each(Emptiness.all), (80, 24))
+  audit_puzzle(Puzzle(each(1..=built_in_count)), each(Emptiness.all), (80, 24))
 }
 
 test "every screen is still true with the rings below the words" {
-  audit_puzzle(Puzzle(each(1..=puzzle_count)), each(Emptiness.all), (38, 50))
+  audit_puzzle(Puzzle(each(1..=built_in_count)), each(Emptiness.all), (38, 50))
 }
 
 test "the rings are true at any size" (
-  number: course.PuzzleNumber,
+  number: course.BuiltInNumber,
   emptiness: Emptiness,
   wider: u8,
   taller: u8,
