@@ -57,6 +57,7 @@ fn name_of(term: Term, naming: Naming) -> Text {
     (:adjective(word), :plural) => "{word} people"
     (:adjective(word), :singular) => "{word} person"
     (:noun(word), _) | (:adjective(word), :bare) => word
+    (:label(name), _) => name.text
   }
 }
 

@@ -1,31 +1,35 @@
 // Gives the groups names, and puts statements into English.
 import ./logic { Group, Region, Statement }
+import ./names { Name }
 
-// A noun is given in the singular, and its plural has to be made by adding an s.
-pub type Term = noun(Text) | adjective(Text)
+// A noun is given in the singular, and its plural has to be made by adding an s. A label is a name
+// that was supplied. Nothing is known of its grammar, so it's never changed.
+pub type Term = noun(Text) | adjective(Text) | label(Name)
 
 // As in "bakers" or "tall people".
 pub fn Term.plural(self) -> Text {
   match self {
     :noun(word) => "{word}s"
     :adjective(word) => "{word} people"
+    :label(name) => name.text
   }
 }
 
 // As in "(they are) bakers" or "(they are) tall".
 pub fn Term.after_are(self) -> Text {
   match self {
-    :noun(_) => @plural()
+    :noun(_) | :label(_) => @plural()
     :adjective(word) => word
   }
 }
 
-// As in "(she is) a baker" or "(she is) tall".
+// As in "(she is) a baker", "(she is) tall" or "(she is) in mammals".
 pub fn Term.after_is(self) -> Text {
   match self {
     :noun(word) if word.get(0) is some('a' | 'e' | 'i' | 'o' | 'u') => "an {word}"
     :noun(word) => "a {word}"
     :adjective(word) => word
+    :label(name) => "in {name.text}"
   }
 }
 
@@ -33,6 +37,7 @@ pub fn Term.is_called(self, name: Str) -> Bool {
   name == @plural() or match self {
     :noun(word) => name == word
     :adjective(word) => name == word or name == "{word} person"
+    :label(label) => names.key_of(name) == label.key
   }
 }
 
@@ -73,7 +78,7 @@ pub fn capitalized(text: Str) -> Text {
 }
 
 // As in "Ada, Bo and Cy".
-pub fn listed(names: [Text]) -> Text {
-  if names.size < 2 { return names.join("") }
-  "{names[..names.size - 1].join(", ")} and {names[names.size - 1]}"
+pub fn listed(items: [Text]) -> Text {
+  if items.size < 2 { return items.join("") }
+  "{items[..items.size - 1].join(", ")} and {items[items.size - 1]}"
 }

@@ -12,3 +12,14 @@ expect capitalized("") == ""
 expect Term.noun("actor").after_is() == "an actor"
 expect listed(["Ada"]) == "Ada"
 expect listed(["Ada", "Bo", "Cy"]) == "Ada, Bo and Cy"
+
+test "a supplied name is never made singular or plural" {
+  labels = Topic {
+    left: :label(Name("mammals")),
+    middle: :label(Name("fish")),
+    right: :label(Name("Whale")),
+  }
+
+  expect labels.describe(:left_right, Group.all) == ["in mammals", "not in fish", "in Whale"]
+  expect labels.say(Statement(:some_are_not, :right, :middle)) == "some Whale are not fish"
+}

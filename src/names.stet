@@ -1,0 +1,68 @@
+// The names that a student or a teacher may give to groups, and when two are the same group.
+import unicode
+
+pub const max_length = 40
+pub const articles = ["a", "an", "the"]
+
+const reserved_words = ["all", "every", "some", "no", "none", "not", "is", "are"]
+const other_apostrophes = ["’", "‘", "ʼ"]
+
+pub type Flaw =
+  | too_long
+  | bad_character(Char)
+  | reserved_word(Text)
+  // An answer would skip the article, and so couldn't name the group.
+  | opens_with_article
+
+// Two names are the same group exactly when they have the same key.
+pub type Name { pub readonly text: Text, pub readonly key: Text }
+
+pub fn Name.new(text: Str) -> Name {
+  require not text.is_empty()
+
+  if flaw_in(text) is some(flaw) { fail flaw }
+  Name { text, key: key_of(text) }
+}
+
+fn flaw_in(text: Str) -> Flaw? {
+  plain = folded(text)
+  words = plain.words().list()
+  if words.first_where(word => reserved_words.has(word)) is some(word) {
+    return :reserved_word(word)
+  }
+
+  if text.char_list().first_where(char => not is_allowed(char)) is some(char) {
+    return :bad_character(char)
+  }
+
+  if text.char_count() > max_length { return :too_long }
+  if plain != "a" and words.first() is some(word) and articles.has(word) {
+    return :opens_with_article
+  }
+
+  none
+}
+
+fn is_allowed(char: Char) -> Bool {
+  is_accent = unicode.category(char) is :nonspacing_mark | :spacing_mark
+  is_hyphen = char is '-' | '\u{2010}' | '\u{2011}'
+  is_apostrophe = folded("{char}") == "'"
+  is_text = unicode.is_letter(char) or is_accent or unicode.is_digit(char)
+
+  // Some letters and accents are invisible, and would make two groups look like one.
+  (is_text and not unicode.is_default_ignorable(char)) or char == ' ' or is_hyphen or is_apostrophe
+}
+
+pub fn key_of(text: Str) -> Text {
+  plain = folded(text)
+  var words = plain.words().list()
+  while words is [_, .., "people" | "person"] { _ = words.pop() }
+  words.join(" ")
+}
+
+// The text with no capitals from A to Z, and only one kind of apostrophe.
+pub fn folded(text: Str) -> Text {
+  var plain = text.lower_ascii()
+  for apostrophe in other_apostrophes { plain = plain.replace(apostrophe, "'") }
+  plain
+}
