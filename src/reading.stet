@@ -1,6 +1,8 @@
-// Reads the answer that a student typed.
+// Takes a typed statement apart, and reads the answer that a student typed.
+import unicode
 import ./judging { Answer }
 import ./logic { Form, Group, Statement }
+import ./names
 import ./wording { Topic }
 
 pub type Problem =
@@ -25,26 +27,60 @@ const ways_to_say_nothing = [
 
 const no_break_spaces = ["\u{a0}", "\u{2007}", "\u{202f}"]
 
+// A statement that's been taken apart, before anything is made of its names. Each word is as it was
+// typed, with any comma that follows it. The form is none if it has two meanings.
+pub data Clause { form: Form?, subject: List<Text>, predicate: List<Text> }
+
+pub fn Clause.of(typed: Str) -> Clause? {
+  words = words_of(typed)
+  (quantifier, rest) = try split_quantifier(words)
+  verb_at = try rest.find_where(word => plain(word) is "are" | "is")
+  after_verb = rest[verb_at + 1..]
+  Clause {
+    form: form_of(quantifier, opens_with(after_verb, ["not"])),
+    subject: rest[..verb_at],
+    predicate: without_leading(after_verb, ["not"]),
+  }
+}
+
+pub fn Clause.subject_name(self) -> Text { name_in(without_leading(@subject, ["of"])) }
+
+pub fn Clause.predicate_name(self) -> Text { name_in(@predicate) }
+
+pub fn Clause.has_the_after_the_verb(self) -> Bool { opens_with(@predicate, ["the"]) }
+
 pub fn read_answer(typed: Str, topic: Topic) -> Answer {
   claim if succeeds and result is :conclusion(statement) { statement.links(:left, :right) }
 
   words = words_of(typed)
-  if ways_to_say_nothing.has(words.join(" ")) { return :nothing }
+  if ways_to_say_nothing.has(plain(words.join(" "))) and not is_reply(words) { return :nothing }
 
-  (quantifier, clause) = split_quantifier(words) else fail Problem.not_a_statement
-  verb_at = clause.find_where(word => word is "are" | "is") else fail Problem.not_a_statement
-  after_verb = clause[verb_at + 1..]
-  is_negated = after_verb is ["not", ..]
-  predicate_words = without_leading(after_verb, ["not"])
-  subject = read_group(without_leading(clause[..verb_at], ["of"]), topic)
-  predicate = read_group(predicate_words, topic)
+  clause = Clause.of(typed) else fail Problem.not_a_statement
+  subject = subject_group(clause.subject, topic) else fail unreadable(clause.subject_name())
+  predicate =
+    group_called(clause.predicate_name(), topic) else fail unreadable(clause.predicate_name())
   if (subject, predicate) is not (:left, :right) | (:right, :left) {
     fail Problem.not_the_outer_groups
   }
 
-  if predicate_words is ["the", ..] { fail Problem.the_after_the_verb }
-  form = form_of(quantifier, is_negated) else fail Problem.ambiguous(subject, predicate)
+  if clause.has_the_after_the_verb() { fail Problem.the_after_the_verb }
+  form = clause.form else fail Problem.ambiguous(subject, predicate)
   :conclusion(Statement(form, subject, predicate))
+}
+
+// An opening "of" is skipped, unless it's part of a name such as "of royal blood".
+pub fn subject_group(words: [Text], topic: Topic) -> Group? {
+  group_called(name_in(without_leading(words, ["of"])), topic)
+    else group_called(name_in(words), topic)
+}
+
+fn group_called(name: Str, topic: Topic) -> Group? {
+  wanted = plain(name)
+  Group.all.first_where(group => topic.term(group).is_called(wanted))
+}
+
+fn unreadable(name: Str) -> Problem {
+  if name.is_empty() { :not_a_statement } else { :unknown_group(plain(name)) }
 }
 
 table form_of(quantifier: Quantifier, is_negated: Bool) -> Form? {
@@ -58,44 +94,61 @@ table form_of(quantifier: Quantifier, is_negated: Bool) -> Form? {
   :none_of    | true  => :all_are
 }
 
-// The words in lower case, without an opening "so" or a closing full stop. Commas are dropped too,
-// except where one parts an opening "no" or "not" from what follows, as in "No, bakers are tall".
+// The words, without an opening "so" or a closing full stop. A comma stays on the word before it.
 fn words_of(typed: Str) -> List<Text> {
-  var plain = typed.lower_ascii().replace("’", "'").replace("n't", " not").replace(",", " , ")
-  for space in no_break_spaces { plain = plain.replace(space, " ") }
+  var spaced = unicode.nfc(typed).replace(",", " , ")
+  for space in no_break_spaces { spaced = spaced.replace(space, " ") }
 
   var words = List<Text>()
-  for word in plain.trim().trim_suffix(".").trim_suffix("!").words() {
-    is_after_reply = without_leading(words, ["so", "therefore"]) is ["no" | "none" | "not"]
-    if word != "," or is_after_reply { words.push(word) }
+  for word in spaced.trim().trim_suffix(".").trim_suffix("!").words() {
+    match names.folded(word) {
+      "," => if words.pop() is some(last) { words.push(last + ",") }
+      "aren't" => words.extend(["are", "not"])
+      "isn't" => words.extend(["is", "not"])
+      "n't" => words.push("not")
+      else => words.push(word)
+    }
   }
 
   without_leading(words, ["so", "therefore"])
 }
 
+// The text as it's compared, with no capitals or commas.
+fn plain(text: Str) -> Text { names.folded(text).replace(",", "") }
+
 fn split_quantifier(words: [Text]) -> (Quantifier, [Text])? {
-  match words {
+  if is_reply(words) { return none }
+  match words.first_items(2).map(word => plain(word)) {
     ["all" | "every", ..] => (:all_of, words[1..])
-    ["not", "all" | "every", ..] => (:not_all_of, words[2..])
+    ["not", "all" | "every"] => (:not_all_of, words[2..])
     ["some", ..] => (:some_of, words[1..])
-    // This "no" is a reply. To read it as "no bakers" would reverse what the student meant.
-    ["no" | "none", "," | "a" | "an" | "the", ..] => none
     ["no" | "none", ..] => (:none_of, words[1..])
     else => none
   }
 }
 
-fn read_group(words: [Text], topic: Topic) -> Group {
-  name = without_leading(words, ["a", "an", "the"]).join(" ")
-  if name.is_empty() { fail Problem.not_a_statement }
-  for group in Group.all {
-    if topic.term(group).is_called(name) { return group }
+// As in "No, bakers are tall". To read that as "no bakers" would reverse what the student meant.
+fn is_reply(words: [Text]) -> Bool {
+  match words.first_items(3).map(word => plain(word)) {
+    ["no" | "none" | "not", ..] if words[0].ends_with(",") => true
+    ["no" | "none", "a", "are" | "is"] => false
+    ["no" | "none", second, ..] => names.articles.has(second)
+    else => false
   }
+}
 
-  fail Problem.unknown_group(name)
+// An opening article is skipped, but "A" by itself is a name.
+fn name_in(words: [Text]) -> Text {
+  is_just_a = words.size == 1 and opens_with(words, ["a"])
+  kept = if is_just_a { words } else { without_leading(words, names.articles) }
+  kept.join(" ").trim_chars(",")
+}
+
+fn opens_with(words: [Text], choices: [Str]) -> Bool {
+  words.first() is some(word) and choices.has(plain(word))
 }
 
 // Drops the first word if it's one of `choices`.
 fn without_leading(words: [Text], choices: [Str]) -> [Text] {
-  if words.first() is some(word) and choices.has(word) { words[1..] } else { words }
+  if opens_with(words, choices) { words[1..] } else { words }
 }

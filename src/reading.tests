@@ -1,6 +1,7 @@
 import ./course { Puzzle, BuiltInNumber }
 import ./english { Wording }
 import ./logic { conclusions }
+import ./names { Name }
 
 const topic = Topic { left: :noun("baker"), middle: :noun("singer"), right: :adjective("tall") }
 
@@ -96,19 +97,57 @@ test "any text is either read or refused" (before: Text, after: Text) {
   }
 }
 
-fn check_reading(typed: Str, meant: Wording, names: Topic) {
+fn labeled(left: Str, middle: Str, right: Str) -> Topic {
+  Topic { left: :label(Name(left)), middle: :label(Name(middle)), right: :label(Name(right)) }
+}
+
+fn check_reading(typed: Str, meant: Wording, groups: Topic) {
   (subject, predicate) = (meant.subject, meant.predicate)
   if meant.meaning() is some(conclusion) {
-    expect read_answer(typed, names) == :conclusion(conclusion)
+    expect read_answer(typed, groups) == :conclusion(conclusion)
   } else if subject == predicate or subject is :middle or predicate is :middle {
-    expect read_answer(typed, names) fails :not_the_outer_groups
+    expect read_answer(typed, groups) fails :not_the_outer_groups
   } else {
-    expect read_answer(typed, names) fails :ambiguous(subject, predicate)
+    expect read_answer(typed, groups) fails :ambiguous(subject, predicate)
   }
 }
 
 test "each opening and verb is read as it's meant" {
   for meant in english.plain_wordings() { check_reading(meant.text(topic), meant, topic) }
+}
+
+test "each conclusion is read as it's said, even if a name looks like part of the wording" {
+  name = each(
+    "A",
+    "of royal blood",
+    "of",
+    "of the north",
+    "people who don't smoke",
+    "nothing",
+    "so",
+    "conclusion",
+    "people",
+  )
+  groups = labeled(name, "B", "C")
+  for conclusion in conclusions {
+    expect read_answer(groups.say(conclusion), groups) == :conclusion(conclusion)
+  }
+}
+
+test "A by itself is a name, and is an article before any other word" {
+  groups = labeled("A", "B", "C")
+  typed = each("no a are c", "No A is a C", "none of the A are C", "no a, are c")
+  expect read_answer(typed, groups) == :conclusion(Statement(:none_are, :left, :right))
+  expect read_answer("every C is an A", groups) == :conclusion(Statement(:all_are, :right, :left))
+  expect read_answer("every C is a person", groups) fails :unknown_group("person")
+  expect read_answer(each("no a C is A", "No, A are C"), groups) fails :not_a_statement
+}
+
+test "a supplied name may be typed in any of its spellings, but not in the singular" {
+  groups = labeled("Émile’s friends", "B", "tall people")
+  typed = each("all Émile's  FRIENDS are tall", "all E\u{301}mile’s friends is a tall person")
+  expect read_answer(typed, groups) == :conclusion(Statement(:all_are, :left, :right))
+  expect read_answer("every Émile's friend is tall", groups) fails :unknown_group("Émile's friend")
 }
 
 table Dressing | before: Str   | space: Str | after: Str {
@@ -125,7 +164,7 @@ test "any wording is read as it's meant, in any puzzle" (
   dressing: Dressing,
   is_shouted: Bool,
 ) {
-  names = Puzzle(number).topic
+  groups = Puzzle(number).topic
 
   // Few of the generated pairs of groups are the outer ones, so those are always tried too.
   for meant in [
@@ -133,8 +172,8 @@ test "any wording is read as it's meant, in any puzzle" (
     Wording { ..wording, subject: :left, predicate: :right },
     Wording { ..wording, subject: :right, predicate: :left },
   ] {
-    typed = "{dressing.before}{meant.text(names).replace(" ", dressing.space)}{dressing.after}"
-    check_reading(if is_shouted { typed.upper_ascii() } else { typed }, meant, names)
+    typed = "{dressing.before}{meant.text(groups).replace(" ", dressing.space)}{dressing.after}"
+    check_reading(if is_shouted { typed.upper_ascii() } else { typed }, meant, groups)
   }
 }
 
