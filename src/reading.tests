@@ -2,6 +2,7 @@ import ./course { Puzzle, BuiltInNumber }
 import ./english { Wording }
 import ./logic { conclusions }
 import ./names { Name }
+import ./supplied
 
 const topic = Topic { left: :noun("baker"), middle: :noun("singer"), right: :adjective("tall") }
 
@@ -226,5 +227,29 @@ test "nothing is guessed after several slips" (start: u8, choices: [u16; 3]) {
     slips = slips_of(typed)
     for slip in slips { check_not_guessed(slip) }
     typed = slips[choice % slips.size]
+  }
+}
+
+fn is_same_statement(sentence: supplied.Sentence, conclusion: Statement, groups: Topic) -> Bool {
+  sentence.form == conclusion.form
+    and groups.term(conclusion.subject).is_called(sentence.subject.text)
+    and groups.term(conclusion.predicate).is_called(sentence.predicate.text)
+}
+
+test "after any one slip, a text means the same as a statement and as an answer" {
+  groups = labeled("bakers", "singers", "tall")
+  for typed in clear_answers().flat_map(text => slips_of(text)) {
+    answer: Answer? = read_answer(typed, groups) catch _ { none }
+    sentence: supplied.Sentence? = supplied.read_first(typed) catch _ { none }
+    if answer is some(:conclusion(conclusion)) {
+      // A comma is passed over inside a name that's known, but can't be put into a new one.
+      expect if sentence is some(read) {
+        is_same_statement(read, conclusion, groups)
+      } else {
+        typed.contains("tall , people")
+      }
+    } else if sentence is some(read) {
+      expect not conclusions.any(conclusion => is_same_statement(read, conclusion, groups))
+    }
   }
 }

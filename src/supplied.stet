@@ -1,0 +1,97 @@
+// Makes a puzzle from two statements that a student or a teacher wrote.
+import ./course { Puzzle, PuzzleNumber }
+import ./logic { Form, Group, Premises, Statement }
+import ./names { Flaw, Name }
+import ./reading { Clause }
+import ./wording { Topic }
+
+// A statement in its writer's names, before its groups have been given rings.
+pub data Sentence { form: Form, subject: Name, predicate: Name }
+
+// Why a statement is handed back.
+pub type Fault =
+  | not_a_statement
+  | bad_name(Flaw)
+  | one_group(Name)
+  | the_after_the_verb
+  | ambiguous(subject: Name, predicate: Name)
+  // The pair needs three groups, with one in both statements. These are the ones that it has.
+  | wrong_groups(List<Name>)
+  // An answer about the first, such as "some of age are rich", would be read as about the second.
+  | mistakable(Text, Text)
+
+pub fn read_sentence(typed: Str) -> Sentence {
+  clause = Clause.of(typed) else fail Fault.not_a_statement
+  subject = read_name(clause.subject_name())
+  predicate = read_name(clause.predicate_name())
+  if clause.has_the_after_the_verb() { fail Fault.the_after_the_verb }
+  form = clause.form else fail Fault.ambiguous(subject, predicate)
+  Sentence { form, subject, predicate }
+}
+
+// A second statement isn't tested like this, since it's handed back with all of the pair's groups.
+pub fn read_first(typed: Str) -> Sentence {
+  first = read_sentence(typed)
+  if first.subject.key == first.predicate.key { fail Fault.one_group(first.subject) }
+  first
+}
+
+fn read_name(text: Str) -> Name {
+  if text.is_empty() { fail Fault.not_a_statement }
+  Name(text) catch flaw { fail Fault.bad_name(flaw) }
+}
+
+pub fn puzzle(number: PuzzleNumber, first: Sentence, second: Sentence) -> Puzzle {
+  groups = groups_in(first, second)
+  if groups.size != 3
+      or second.subject.key == second.predicate.key
+      or first.subject.key == first.predicate.key {
+    fail Fault.wrong_groups(groups)
+  }
+
+  (left, middle) = if second.mentions(first.subject) {
+    (first.predicate, first.subject)
+  } else {
+    (first.subject, first.predicate)
+  }
+
+  right = if second.subject.key == middle.key { second.predicate } else { second.subject }
+  topic = Topic { left: :label(left), middle: :label(middle), right: :label(right) }
+  if mix_up(topic) is some(fault) { fail fault }
+  premises = Premises { first: first.placed(middle, :left), second: second.placed(middle, :right) }
+  Puzzle { number, premises, topic }
+}
+
+// Each group once, by the name that it was first given.
+fn groups_in(first: Sentence, second: Sentence) -> List<Name> {
+  var groups = List<Name>()
+  for name in [first.subject, first.predicate, second.subject, second.predicate] {
+    if not groups.any(group => group.key == name.key) { groups.push(name) }
+  }
+
+  groups
+}
+
+fn Sentence.mentions(self, name: Name) -> Bool {
+  @subject.key == name.key or @predicate.key == name.key
+}
+
+fn Sentence.placed(self, middle: Name, outer: Group) -> Statement {
+  if @subject.key == middle.key {
+    Statement(@form, :middle, outer)
+  } else {
+    Statement(@form, outer, :middle)
+  }
+}
+
+fn mix_up(topic: Topic) -> Fault? {
+  for group in Group.all {
+    name = topic.term(group).plural()
+    heard = reading.subject_group(name.words().map(word => Text(word)), topic)
+    if heard is some(other) and other != group {
+      return :mistakable(name, topic.term(other).plural())
+    }
+  }
+
+  none
+}
