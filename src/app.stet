@@ -4,11 +4,15 @@ import ./course { Puzzle, PuzzleNumber }
 import ./judging { Answer, Verdict, judge }
 import ./logic { Emptiness, Given, conclusions }
 import ./reading { Problem, read_answer }
+import ./supplied { Fault, Sentence }
 
 pub table Step | offset: i8 {
   back         | -1
   forward      | 1
 }
+
+// A puzzle that's being typed in. The fault is why the last statement was handed back.
+pub data Entry { first: Sentence? = none, fault: Fault? = none }
 
 // No verdict is stored. Each is worked out when it's needed, so none can outlive its setting.
 pub type App {
@@ -23,6 +27,8 @@ pub type App {
   pub readonly problem: Problem? = none,
   // When nothing follows, the position of the conclusion whose counterexample is on show.
   pub readonly browsed: Size = 0,
+  // While there's one of these, the draft is a statement, and the current puzzle is hidden.
+  pub readonly entry: Entry? = none,
   pub is_help_open: Bool = false,
 }
   claim @number <= @puzzles.size
@@ -114,16 +120,60 @@ pub fn App.submit(edit self) {
   @clear_draft()
 }
 
+pub fn App.start_entry(edit self) {
+  @is_help_open = false
+  if @entry is none {
+    @clear_draft()
+    @entry = Entry {}
+  }
+}
+
+// Takes the draft as the next statement of the entry. After the second, the new puzzle is opened.
+pub fn App.submit_statement(edit self) {
+  require @entry is not none
+
+  @is_help_open = false
+  if @draft.is_blank() { return @clear_draft() }
+
+  first = @entry?.first
+  @accept_statement(first) catch fault { @entry = Entry { first, fault } }
+}
+
+fn App.accept_statement(edit self, first: Sentence?) {
+  if first is some(earlier) {
+    puzzle = supplied.puzzle(@puzzles.size + 1, earlier, supplied.read_sentence(@draft))
+    @puzzles.edit_value(puzzles => puzzles.push(puzzle))
+    @open(@puzzles.size)
+  } else {
+    @entry = Entry { first: supplied.read_first(@draft) }
+    @clear_draft()
+  }
+}
+
+// Clears the draft, or if there isn't one, gives up any entry.
+pub fn App.cancel(edit self) {
+  if @draft.is_empty() { @entry = none }
+  @clear_draft()
+}
+
 // Goes to a neighboring puzzle. The first comes after the last.
 pub fn App.turn(edit self, step: Step) {
-  @number = (@number - 1 + step.offset).floor_mod(@puzzles.size) + 1
+  @open((@number - 1 + step.offset).floor_mod(@puzzles.size) + 1)
+}
+
+fn App.open(edit self, number: PuzzleNumber) {
+  require number <= @puzzles.size
+
+  @number = number
+  @entry = none
   @browsed = 0
   @clear_draft()
 }
 
-pub fn App.clear_draft(edit self) {
+fn App.clear_draft(edit self) {
   @draft.clear()
   @problem = none
+  if edit @entry is some(entry) { entry.fault = none }
 }
 
 pub fn App.switch_emptiness(edit self) {
@@ -133,5 +183,7 @@ pub fn App.switch_emptiness(edit self) {
 }
 
 pub fn App.browse(edit self, step: Step) {
-  @browsed = (@browsed + step.offset).floor_mod(conclusions.size)
+  if @entry is none {
+    @browsed = (@browsed + step.offset).floor_mod(conclusions.size)
+  }
 }

@@ -1,9 +1,12 @@
 // What the tutor says to the student.
+import unicode
 import ./course { Puzzle }
 import ./judging { Counterexample, Verdict }
 import ./logic { Emptiness, Group, Region, Statement }
+import ./names { Flaw }
 import ./reading { Problem }
-import ./wording { Topic, capitalized, listed }
+import ./supplied { Fault }
+import ./wording { Topic, capitalized, listed, phrase }
 
 pub type Tone = plain | right | wrong | caution
 
@@ -14,13 +17,16 @@ pub fn Paragraph.new(take text: Text, tone: Tone = :plain) -> Paragraph { Paragr
 
 pub const gap = Paragraph("")
 
+const forms: List<Paragraph> = [
+  Paragraph("  all … are …     some … are …"),
+  Paragraph("  no … are …      some … are not …"),
+]
+
+const leave_out_the = "A “the” after the verb could mean the whole group. Say it without one."
+
 pub fn question(topic: Topic) -> List<Paragraph> {
-  [
-    Paragraph("What follows about {outer_groups(topic)}? Type one of these:"),
-    Paragraph("  all … are …     some … are …"),
-    Paragraph("  no … are …      some … are not …"),
-    Paragraph("  nothing"),
-  ]
+  asking = Paragraph("What follows about {outer_groups(topic)}? Type one of these:")
+  [asking] + forms + [Paragraph("  nothing")]
 }
 
 pub fn on_problem(problem: Problem, topic: Topic) -> List<Paragraph> {
@@ -29,15 +35,60 @@ pub fn on_problem(problem: Problem, topic: Topic) -> List<Paragraph> {
     :unknown_group(name) => "There's no group called “{name}” here."
     :not_the_outer_groups =>
       "A conclusion connects {outer_groups(topic)}, and leaves {topic.middle.plural()} out."
-    :ambiguous(subject, predicate) => {
-      strong = topic.say(Statement(:none_are, subject, predicate))
-      weak = topic.say(Statement(:some_are_not, subject, predicate))
-      "That could mean “{strong}” or “{weak}”. Which is it?"
-    }
-    :the_after_the_verb => "A “the” after the verb could mean the whole group. Say it without one."
+    :ambiguous(subject, predicate) =>
+      which_meaning(topic.term(subject).plural(), topic.term(predicate).after_are())
+    :the_after_the_verb => leave_out_the
   }
 
   [Paragraph(message, :caution), gap] + question(topic)
+}
+
+fn which_meaning(subject: Str, predicate: Str) -> Text {
+  strong = phrase(:none_are, subject, predicate)
+  weak = phrase(:some_are_not, subject, predicate)
+  "That could mean “{strong}” or “{weak}”. Which is it?"
+}
+
+// What's said while a puzzle is being typed in.
+pub fn on_entry(fault: Fault?) -> List<Paragraph> {
+  var said = List<Paragraph>()
+  if fault is some(found) { said.extend([Paragraph(reason_for(found), :caution), gap]) }
+  said.push(Paragraph("Type two statements that share one of three groups. Each is one of these:"))
+  said + forms + [
+    gap,
+    Paragraph("Spell the shared group the same way both times, both singular or both plural."),
+    Paragraph("Esc clears the line, or on an empty line gives up."),
+  ]
+}
+
+pub fn reason_for(fault: Fault) -> Text {
+  match fault {
+    :not_a_statement => "I can't read that as a statement with all, some or no."
+    :bad_name(flaw) => on_flaw(flaw)
+    :one_group(name) => "A statement needs two groups, but both of these are {name.text}."
+    :the_after_the_verb => leave_out_the
+    :ambiguous(subject, predicate) => which_meaning(subject.text, predicate.text)
+    :wrong_groups(groups) => {
+      found = listed(groups.map(name => name.text))
+      "I read {groups.size} groups: {found}. A pair needs three, with exactly one in both statements."
+    }
+    :mistakable(one, other) => "An answer couldn't tell “{one}” from “{other}”. Rename one of them."
+  }
+}
+
+fn on_flaw(flaw: Flaw) -> Text {
+  match flaw {
+    :too_long => "A name can have at most {names.max_length} characters."
+    :bad_character(char) =>
+      "A name can't contain {describe(char)}. Use letters, digits, spaces, hyphens and apostrophes."
+    :reserved_word(word) => "A name can't contain the word “{word}”."
+    :opens_with_article => "One article is skipped, and a name can't open with another."
+  }
+}
+
+fn describe(char: Char) -> Text {
+  if unicode.is_printable(char) and not unicode.is_default_ignorable(char) { return "“{char}”" }
+  "the invisible character U+{Int(char).hex(4).upper_ascii()}"
 }
 
 pub fn headline(verdict: Verdict, topic: Topic) -> Paragraph {
@@ -98,18 +149,18 @@ fn checked(statement: Statement, cast: [Region], puzzle: Puzzle) -> Text {
 }
 
 fn names_where(cast: [Region], puzzle: Puzzle, is_wanted: fn(Region) -> Bool) -> List<Text> {
-  var names = List<Text>()
+  var found = List<Text>()
   for at, person in cast {
-    if is_wanted(person) { names.push(puzzle.character(at)) }
+    if is_wanted(person) { found.push(puzzle.character(at)) }
   }
 
-  names
+  found
 }
 
 // As in "Ada is" or "Ada and Bo aren't".
-fn who_is(names: [Text], is_so: Bool) -> Text {
-  verb = if names.size == 1 { "is" } else { "are" }
-  "{listed(names)} {verb}{if is_so { "" } else { "n't" }}"
+fn who_is(people: [Text], is_so: Bool) -> Text {
+  verb = if people.size == 1 { "is" } else { "are" }
+  "{listed(people)} {verb}{if is_so { "" } else { "n't" }}"
 }
 
 fn outer_groups(topic: Topic) -> Text { "{topic.left.plural()} and {topic.right.plural()}" }

@@ -18,6 +18,7 @@ pub const page = [
   gap,
   entry("Enter", "Check your answer, or move on once it's right."),
   entry("Esc", "Clear what you've typed, or close this page."),
+  entry("Ctrl-O", "Type in two statements of your own, as a new puzzle."),
   entry("↑ ↓", "When nothing follows, see the world against each conclusion."),
   entry("PgUp PgDn", "Scroll, on a small screen."),
 ]

@@ -10,7 +10,8 @@ import ./logic { Emptiness }
 import ./picture { Picture }
 import ./rings
 import ./scene { Scene }
-import ./wording { capitalized }
+import ./supplied { Sentence }
+import ./wording { capitalized, phrase }
 
 // The words need this much room beside the rings, which only grow once the words have plenty.
 const min_text_columns = 34
@@ -31,11 +32,18 @@ table tone_style(tone: Tone) -> Style {
 pub fn show(edit app: App) {
   header(app)
   ui.column(padding: (1, 0), () => {
-    statements(app.puzzle())
-    answer_line(edit app)
+    if app.entry is some(entry) {
+      entry_lines(edit app, entry.first)
+    } else {
+      statements(app.puzzle())
+      answer_line(edit app)
+    }
+
     ui.separator()
     if app.is_help_open {
       ui.scroll("help", takes_focus: false, () => paragraphs(help.page))
+    } else if app.entry is some(entry) {
+      ui.scroll("entry", takes_focus: false, () => paragraphs(feedback.on_entry(entry.fault)))
     } else {
       ui.with_size((columns, rows) => body(app, columns, rows))
     }
@@ -58,29 +66,56 @@ fn handle_keys(edit app: App) {
   if ui.is_pressed(:tab, help: "empty groups") { app.switch_emptiness() }
   if ui.is_pressed(:char('n'), mods: :ctrl, help: "next") { app.turn(:forward) }
   if ui.is_pressed(:char('p'), mods: :ctrl, help: "previous") { app.turn(:back) }
+  if ui.is_pressed(:char('o'), mods: :ctrl, help: "new") { app.start_entry() }
   if ui.is_pressed(:char('q'), mods: :ctrl, help: "quit") { ui.quit() }
   if ui.is_pressed(:up) { app.browse(:back) }
   if ui.is_pressed(:down) { app.browse(:forward) }
   if ui.is_pressed(:escape) {
-    if app.is_help_open { app.is_help_open = false } else { app.clear_draft() }
+    if app.is_help_open { app.is_help_open = false } else { app.cancel() }
   }
 }
 
 // The rest of the row only gets the room that the setting leaves, so it can never crowd that out.
 fn header(app: App) {
+  place: Text = if app.entry is none {
+    "Puzzle {app.puzzle().number}/{app.puzzle_count()}"
+  } else {
+    "New puzzle"
+  }
+
   ui.row(height: :fixed(1), style: Style { reverse: true }, () => {
     ui.label(" {setting_label(app.emptiness)} ", style: Style { bold: true })
     ui.row(width: :fill, gap: 1, () => {
       ui.label("Three Rings of Reasoning", align: :center, width: :fill)
-      ui.label("Puzzle {app.puzzle().number}/{app.puzzle_count()}, {app.solved_count()} solved ")
+      ui.label("{place}, {app.solved_count()} solved ")
     })
   })
 }
 
 fn statements(puzzle: Puzzle) {
   for premise in [puzzle.premises.first, puzzle.premises.second] {
-    ui.text("{capitalized(puzzle.topic.say(premise))}.", style: Style { bold: true })
+    statement(puzzle.topic.say(premise))
   }
+}
+
+fn statement(text: Str) { ui.text("{capitalized(text)}.", style: Style { bold: true }) }
+
+fn entry_lines(edit app: App, first: Sentence?) {
+  if first is some(said) {
+    statement(phrase(said.form, said.subject.text, said.predicate.text))
+  }
+
+  ui.row(gap: 1, () => {
+    ui.label(if first is none { "First:" } else { "Second:" }, style: Style { bold: true })
+    if ui.text_input(
+      "statement",
+      edit app.draft,
+      placeholder: "type a statement, and press Enter",
+    ) {
+      app.submit_statement()
+      ui.scroll_to("entry", 0)
+    }
+  })
 }
 
 fn answer_line(edit app: App) {

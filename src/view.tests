@@ -10,6 +10,7 @@ const home = "\x1b[H"
 const f1 = "\x1bOP"
 const next = "\x0e"
 const previous = "\x10"
+const add = "\x0f"
 const backspace = "\x7f"
 const rub_out = "\x15"
 const escape = "\x1b"
@@ -285,6 +286,96 @@ test "help opens and closes without disturbing the lesson" {
   expect screen_after("?nothing\r").contains("✓")
 }
 
+const whales = "{add}All whales are mammals\rNo fish are mammals.\r"
+
+// All of a screen's words, for one that has no rings.
+fn words_after(keys: Str) -> Text { single_spaced(screen_after(keys)) }
+
+test "the keys are listed on one row, with Ctrl-O among them" {
+  expect screen_after("").lines()[23]
+    == "f1 help  tab empty groups  ctrl+n next  ctrl+p previous  ctrl+o new  ctrl+q quit"
+  expect screen_after(f1).contains("Ctrl-O") and screen_after(f1).contains("PgUp PgDn")
+}
+
+test "a puzzle that's typed in comes after the last, and works like any other" {
+  expect words_after(whales)
+    .contains("Puzzle 65/65, 0 solved All whales are mammals. No fish are mammals. So:")
+  right = screen_after("{whales}no whales are fish\r")
+  expect right.contains("✓") and right.contains("1 solved")
+
+  typed = "{whales}no whales are fish\rsome whales are not fish\r"
+  wrong = prose(screen_after(typed))
+  expect wrong.starts_with("✗") and wrong.contains("You'd be right if groups were never empty.")
+  expect wrong.contains(": not in whales, ") and not wrong.contains(": in whales")
+  expect screen_after("{typed}\t").contains("✓")
+  expect screen_after("{typed}\t{next}").contains("Puzzle 1/65, 1 solved")
+}
+
+test "groups may be called A, B and C" {
+  typed = "{add}No A are B\rsome b are C\r"
+  expect words_after(typed).contains("No A are B. Some B are C.")
+  expect screen_after("{typed}some C are not A\r").contains("✓")
+  expect screen_after("{typed}some a are not c\r").contains("✗")
+  expect prose(screen_after("{typed}nothing\r"))
+    .starts_with("✗ Something does follow: some C are not A.")
+}
+
+test "a second statement is handed back with the groups that were read, until I give up" {
+  solved = "{add}All singers are tall\rSome tall people are bakers\rnothing\r"
+  expect screen_after(solved).contains("Puzzle 65/65, 1 solved")
+    and screen_after(solved).contains("✓")
+
+  four = "{solved}{add}All cats are mammals\rno mammal is a fish\r"
+  expect words_after(four).contains("All cats are mammals. Second: no mammal is a fish")
+  expect words_after(four).contains("I read 4 groups: cats, mammals, mammal and fish.")
+
+  two = "{four}{rub_out}some mammals are cats\r"
+  expect words_after(two).contains("I read 2 groups: cats and mammals.")
+  expect screen_after("{two}{escape}") == screen_after("{solved}{add}All cats are mammals\r")
+  expect screen_after("{two}{escape}{escape}") == screen_after(solved)
+}
+
+test "a first statement that's handed back stays to be corrected, with the reason" {
+  (typed, reason): (Text, Text) = each(
+    ("all cats are not dogs", "could mean “no cats are dogs” or “some cats are not dogs”"),
+    ("Socrates is a man", "I can't read that as a statement"),
+    ("all people who are kind are happy", "can't contain the word “are”"),
+    ("all cats are the pets", "A “the” after the verb"),
+    ("all cats are Cats", "both of these are cats"),
+    ("nothing", "I can't read that as a statement"),
+    ("all {"x".repeat(41)} are cats", "at most 40 characters"),
+    ("all cats are pets?", "can't contain “?”"),
+    ("all the A team are heroes", "can't open with another"),
+  )
+  screen = words_after("{add}{typed}\r")
+  expect screen.contains("First: {typed} ─") and screen.contains(reason)
+  expect screen_after("{add}{typed}\r{rub_out}\r") == screen_after(add)
+}
+
+test "while I type a puzzle in, the last one is hidden, and Tab and F1 work" {
+  typed = "nothing\r{add}{each("", "all A are B\r")}all B"
+  screen = screen_after(typed)
+  expect screen.contains("New puzzle, 1 solved")
+  expect not ["bakers", "✓", "░", "⠉"].any(part => screen.contains(part))
+  expect screen_after("{typed}\t") == screen_after("\t{typed}")
+  expect screen_after("{typed}{f1}").contains("“Some” means at least one")
+  expect screen_after("{typed}{f1}{each(f1, escape, add)}") == screen
+}
+
+test "giving up leaves the lesson as it was, and Ctrl-N and Ctrl-P turn from there" {
+  before = "\tnothing\r{down}"
+  typed = "{before}{add}\r{down}{each("", "all A are B\r")}"
+  expect screen_after("{typed}{escape}") == screen_after(before)
+  turn = each(next, previous)
+  expect screen_after("{typed}all B{turn}") == screen_after("{before}{turn}")
+  expect screen_after("{typed}{turn}{add}") == screen_after("{before}{add}")
+}
+
+test "the reason for handing a statement back is in view after scrolling" {
+  expect screen_after("{add}x\r{page_down}{page_down}\r", size: (40, 10))
+    .contains("I can't read that")
+}
+
 table Action | keys: Str {
   switch     | "\t"
   enter      | "\r"
@@ -297,6 +388,8 @@ table Action | keys: Str {
   browse     | down
   scroll     | page_down
   ask        | "?"
+  start_own  | add
+  state      | "all knights are giants\r"
 }
 
 test "whatever is pressed, the setting is shown, and only Tab changes it" (actions: List<Action>) {
@@ -321,7 +414,11 @@ test "the reply to an answer is in view, whatever came before it" (
   before = actions.map(action => action.keys).join("")
   for answer in ["nothing", "some knights are shy", "sóme"] {
     var app = App(6, :may_be_empty), session = ui.Session.new(size)
+
+    // Turning there and back gives up any puzzle that's being typed in.
     session.send_keys(before, uses_alt: false)
+    _ = render(edit session, edit app)
+    if app.entry is not none { session.send_keys("{next}{previous}") }
 
     // The second time, the reply is the same as the one that was scrolled away.
     for _ in 0..2 {

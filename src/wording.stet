@@ -1,5 +1,5 @@
 // Gives the groups names, and puts statements into English.
-import ./logic { Group, Region, Statement }
+import ./logic { Form, Group, Region, Statement }
 import ./names { Name }
 
 // A noun is given in the singular, and its plural has to be made by adding an s. A label is a name
@@ -62,9 +62,11 @@ pub fn Topic.describe(self, region: Region, groups: [Group]) -> List<Text> {
 
 // As in "some singers are tall", with no capital or full stop.
 pub fn Topic.say(self, statement: Statement) -> Text {
-  subject = @term(statement.subject).plural()
-  predicate = @term(statement.predicate).after_are()
-  match statement.form {
+  phrase(statement.form, @term(statement.subject).plural(), @term(statement.predicate).after_are())
+}
+
+pub fn phrase(form: Form, subject: Str, predicate: Str) -> Text {
+  match form {
     :all_are => "all {subject} are {predicate}"
     :none_are => "no {subject} are {predicate}"
     :some_are => "some {subject} are {predicate}"
