@@ -18,35 +18,44 @@ type Move =
   | switch
   | turn(Step)
   | browse(Step)
+  | add(shape: BuiltInNumber)
+  | give_up(after_one: Bool, Step?)
 
 type Moves = List<Move> where it.size <= 16
 
+const own_topic = english.labeled("cats", "pets", "fish")
+
 data Lesson {
-  number: BuiltInNumber,
+  number: PuzzleNumber,
+  // The built-in puzzle that has the same shape as each one that was typed in.
+  added: List<BuiltInNumber> = [],
   emptiness: Emptiness,
   // Every clear answer that was entered, in order.
-  history: List<(BuiltInNumber, Answer)> = [],
+  history: List<(PuzzleNumber, Answer)> = [],
   is_unclear: Bool = false,
   // Whether the text that was handed back has since been deleted.
   is_rubbed_out: Bool = false,
   browsed: Size = 0,
 }
 
-fn Lesson.latest(self, number: BuiltInNumber) -> Answer? {
+fn Lesson.total(self) -> Int { 64 + @added.size }
+
+fn Lesson.latest(self, number: PuzzleNumber) -> Answer? {
   @history.last_where(entry => entry.0 == number).map(entry => entry.1)
 }
 
-fn Lesson.given(self, number: BuiltInNumber) -> Given {
-  Given { premises: Puzzle(number).premises, emptiness: @emptiness }
+fn Lesson.given(self, number: PuzzleNumber) -> Given {
+  shape = if number > 64 { @added[number - 65] } else { number }
+  Given { premises: Puzzle(shape).premises, emptiness: @emptiness }
 }
 
-fn Lesson.has_solved(self, number: BuiltInNumber) -> Bool {
+fn Lesson.has_solved(self, number: PuzzleNumber) -> Bool {
   @latest(number) is some(answer) and audit.is_right(answer, @given(number))
 }
 
 // Records the move, and returns the keys that make it.
 fn Lesson.play(edit self, move: Move) -> Text {
-  topic = Puzzle(@number).topic
+  topic = if @number > 64 { own_topic } else { Puzzle(@number).topic }
   match move {
     :conclude(opening, verb, is_reversed) => {
       (subject, predicate): (Group, Group) = if is_reversed {
@@ -70,7 +79,7 @@ fn Lesson.play(edit self, move: Move) -> Text {
       "\x15"
     }
     :enter => {
-      if @has_solved(@number) and not @is_unclear { @go_to(@number % built_in_count + 1) }
+      if @has_solved(@number) and not @is_unclear { @go_to(@number % @total() + 1) }
       if @is_rubbed_out { @is_unclear = false }
       "\r"
     }
@@ -83,16 +92,26 @@ fn Lesson.play(edit self, move: Move) -> Text {
       "\t"
     }
     :turn(:forward) => {
-      @go_to(@number % built_in_count + 1)
+      @go_to(@number % @total() + 1)
       "\x0e"
     }
     :turn(:back) => {
-      @go_to(if @number == 1 { built_in_count } else { @number - 1 })
+      @go_to(if @number == 1 { @total() } else { @number - 1 })
       "\x10"
     }
     :browse(step) => {
       @browsed = (@browsed + if step is :forward { 1 } else { 7 }) % 8
       if step is :forward { "\x1b[B" } else { "\x1b[A" }
+    }
+    :add(shape) => {
+      @added.push(shape)
+      @go_to(@total())
+      english.keys_to_add(Puzzle(shape).premises, own_topic)
+    }
+    :give_up(after_one, step) => {
+      @is_unclear = false
+      typed = "\x0f{if after_one { "all A are B\r" } else { "" }}nothing\r"
+      typed + if step is some(way) { @play(:turn(way)) } else { "\x1b\x1b" }
     }
   }
 }
@@ -108,13 +127,13 @@ fn Lesson.enter(edit self, text: Str, meant: Answer?) -> Text {
   "\x15{text}\r"
 }
 
-fn Lesson.go_to(edit self, number: BuiltInNumber) {
+fn Lesson.go_to(edit self, number: PuzzleNumber) {
   (@number, @is_unclear, @browsed) = (number, false, 0)
 }
 
 fn Lesson.check(self, frame: Frame) {
   solved = Set.of(@history.map(entry => entry.0)).count(number => @has_solved(number))
-  expect frame.text().lines()[0].contains("Puzzle {@number}/64, {solved} solved")
+  expect frame.text().lines()[0].contains("Puzzle {@number}/{@total()}, {solved} solved")
   if @is_unclear {
     audit.check_asks_again(frame, @given(@number))
   } else {
@@ -150,6 +169,21 @@ test "the whole course can be solved, and a switch judges all of it again" {
   for _ in 0..built_in_count { moves.extend([:solve, :enter]) }
   moves.extend([:switch, :switch])
   expect play_lesson(1, each(Emptiness.all), moves).solved_count() == built_in_count
+}
+
+test "adding puzzles, and giving up, leave the other answers as they were" {
+  moves: List<Move> = [
+    :solve,
+    :add(6),
+    :switch,
+    :solve,
+    :give_up(true, none),
+    :add(2),
+    :give_up(false, :back),
+    :switch,
+    :turn(:back),
+  ]
+  expect play_lesson(64, :may_be_empty, moves).solved_count() == 1
 }
 
 test "a lesson goes round the puzzles that it's given, and judges each by its own statements" {

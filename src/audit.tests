@@ -253,7 +253,7 @@ fn check_cast(shown: Screen, edit words: Words, conclusion: Statement) {
     person = strangers.swap_remove(name) else panic("{name} isn't in the rings just once")
     for group in Group.all {
       if not model.members(group).has(person) { words.pass("not ") }
-      words.rest = words.rest.trim_prefix("a ").trim_prefix("an ")
+      words.rest = words.rest.trim_prefix("a ").trim_prefix("an ").trim_prefix("in ")
       expect shown.names.group(words.fill_in("* ")[0].trim_suffix(",")) == group
     }
   }

@@ -1,8 +1,9 @@
 // The ways that a student may word a statement, and what each means. This builds sentences and
 // never takes one apart, so it has nothing in common with the program's reader.
 import ./judging { Answer }
-import ./logic { Group, Region, Statement }
+import ./logic { Group, Premises, Region, Statement }
 import ./model
+import ./names { Name }
 import ./wording { Term, Topic }
 
 pub type Amount = all_of | not_all_of | some_of | none_of
@@ -147,4 +148,14 @@ pub fn plain_wordings() -> List<Wording> {
   }
 
   found
+}
+
+// Groups with names that were supplied.
+pub fn labeled(left: Str, middle: Str, right: Str) -> Topic {
+  Topic { left: :label(Name(left)), middle: :label(Name(middle)), right: :label(Name(right)) }
+}
+
+// The keys that type in a puzzle.
+pub fn keys_to_add(premises: Premises, topic: Topic) -> Text {
+  "\x0f{topic.say(premises.first)}\r{topic.say(premises.second)}\r"
 }

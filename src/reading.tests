@@ -1,7 +1,6 @@
 import ./course { Puzzle, BuiltInNumber }
-import ./english { Wording }
+import ./english { Wording, labeled }
 import ./logic { conclusions }
-import ./names { Name }
 import ./supplied
 
 const topic = Topic { left: :noun("baker"), middle: :noun("singer"), right: :adjective("tall") }
@@ -96,10 +95,6 @@ test "any text is either read or refused" (before: Text, after: Text) {
   for typed in [before, "some {before} are {after}"] {
     _ = heard(typed) catch _ {}
   }
-}
-
-fn labeled(left: Str, middle: Str, right: Str) -> Topic {
-  Topic { left: :label(Name(left)), middle: :label(Name(middle)), right: :label(Name(right)) }
 }
 
 fn check_reading(typed: Str, meant: Wording, groups: Topic) {

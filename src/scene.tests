@@ -1,9 +1,11 @@
 // These go through every answer to every puzzle under both settings, and compare what the student
 // is shown with the model.
 import ./course { BuiltInNumber, built_in_count }
+import ./english { labeled }
 import ./logic { Emptiness, Region, conclusions }
 import ./model
 import ./rings { Look }
+import ./wording { Topic }
 
 fn every_start() -> List<App> {
   var apps = List<App>()
@@ -109,6 +111,59 @@ test "when nothing follows, each of the eight worlds refutes its conclusion" {
     for conclusion in conclusions {
       check_cast(app, conclusion)
       app.browse(:forward)
+    }
+  }
+}
+
+// Each of these could be taken for a word of the tutor's, for a character or for a mark.
+const awkward_topics = [
+  labeled("A", "of age", "people who don't"),
+  labeled("Ada", "nothing", "x"),
+  labeled("smokers", "non-smokers", "people"),
+  labeled("{"é".repeat(39)}1", "{"é".repeat(39)}2", "cats and dogs"),
+]
+
+fn all_said(app: App) -> Text {
+  Scene(app).said.map(paragraph => "{paragraph.lead} {paragraph.text}").join("\n")
+}
+
+fn supplied_like(start: App, topic: Topic) -> App {
+  var app = copy start
+  app.start_entry()
+  for premise in [start.given().premises.first, start.given().premises.second] {
+    // In "some of age are…", the "of" would be part of the wording, and not of a new name.
+    app.draft = topic.say(premise)
+      .replace("all ", "all of the ")
+      .replace("no ", "none of the ")
+      .replace("some ", "some of the ")
+    app.submit_statement()
+  }
+
+  expect app.puzzle().topic == topic
+  app
+}
+
+test "a supplied puzzle is judged like the built-in one, and explained with its names whole" {
+  set_time_limit(120s)
+  (topic, blanks) = (each(awkward_topics), labeled("LEFT", "MIDDLE", "RIGHT"))
+  for start in every_start() {
+    for conclusion in conclusions.map(each => some(each)) + [none] {
+      [model_app, blank, own] = [
+        start,
+        supplied_like(start, blanks),
+        supplied_like(start, topic),
+      ].map(app => {
+        answered(app, conclusion.map(each => app.puzzle().topic.say(each)) else "nothing")
+      }) else panic("there are three")
+
+      expect own.verdict() is not none and own.verdict() == model_app.verdict()
+
+      var expected = all_said(blank)
+      for group in logic.Group.all {
+        expected = expected.replace(blanks.term(group).plural(), topic.term(group).plural())
+      }
+
+      expect all_said(own) == expected
     }
   }
 }

@@ -208,5 +208,10 @@ fn parts_of(sentence: Str) -> (Form, Str, Str) {
 }
 
 fn stem(name: Str) -> Str {
-  name.trim_prefix("a ").trim_prefix("an ").trim_suffix(" people").trim_suffix("s")
+  name
+    .trim_prefix("a ")
+    .trim_prefix("an ")
+    .trim_prefix("in ")
+    .trim_suffix(" people")
+    .trim_suffix("s")
 }

@@ -1,6 +1,7 @@
 // A Session runs the view with no terminal.
 import ./audit
 import ./course { built_in_count }
+import ./english { keys_to_add, labeled }
 import ./model
 
 const up = "\x1b[A"
@@ -204,7 +205,11 @@ test "all that the tutor says fits on a screen of 80 by 24" {
 
 // Gives every answer to a puzzle, and audits each screen that it leads to.
 fn audit_puzzle(puzzle: Puzzle, emptiness: Emptiness, size: (Int, Int)) {
-  var app = App(puzzle.number, emptiness), session = ui.Session.new(size)
+  var app = App(min(puzzle.number, built_in_count), emptiness), session = ui.Session.new(size)
+  if puzzle.number > built_in_count {
+    session.send_keys(keys_to_add(puzzle.premises, puzzle.topic))
+  }
+
   given = logic.Given { premises: puzzle.premises, emptiness }
   audit.check(frame_of(edit session, edit app), given, none)
 
@@ -224,6 +229,15 @@ fn audit_puzzle(puzzle: Puzzle, emptiness: Emptiness, size: (Int, Int)) {
 
 test "every screen is true to its statements and its setting" {
   audit_puzzle(Puzzle(each(1..=built_in_count)), each(Emptiness.all), (80, 24))
+}
+
+test "so is every screen of a puzzle that's typed in, whatever its shape" {
+  topic = labeled("whales", "mammals", "fish")
+  audit_puzzle(
+    Puzzle { ..Puzzle(each(1..=built_in_count)), number: 65, topic },
+    each(Emptiness.all),
+    (80, 24),
+  )
 }
 
 test "every screen is still true with the rings below the words" {
