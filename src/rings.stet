@@ -5,11 +5,13 @@
 import math { tau }
 import extra/tui { Color, Frame, Style }
 import ./logic { Group, Region }
-import ./wording { Topic }
 
 // In less room than this, a label could spill into the next region.
 pub const min_columns = 35
-pub const min_rows = 18
+pub const min_rows = 14
+
+// In fewer rows than this, the labels are cramped.
+pub const roomy_rows = 18
 
 // How one region is drawn. `fill` is one character, and `label` has at most three.
 pub data Look { fill: Text = " ", label: Text = "", style: Style = Style {} }
@@ -54,7 +56,13 @@ table label_center(region: Region) -> (F64, F64) {
   :outside      => (1.3, 1.7)
 }
 
-pub fn draw(edit frame: Frame, topic: Topic, look_of: fn(Region) -> Look) {
+// The outer rings' titles share a row, with a gap between them.
+pub fn title_room(group: Group, columns: Size) -> Int {
+  if group is :middle { columns } else { (columns - 2) / 2 }
+}
+
+// There's a title for each group, which has to fit in its `title_room`.
+pub fn draw(edit frame: Frame, titles: [Text], look_of: fn(Region) -> Look) {
   layout = Layout(frame.columns, frame.rows)
   looks = Region.all.map(region => look_of(region))
   for row in 0..frame.rows {
@@ -69,10 +77,16 @@ pub fn draw(edit frame: Frame, topic: Topic, look_of: fn(Region) -> Look) {
     put_centered(edit frame, layout.cell(label_center(region)), looks[at].label, looks[at].style)
   }
 
-  for group in Group.all {
-    style = Style { color: ring_color(group), bold: true }
-    put_centered(edit frame, layout.title_cell(group), topic.term(group).plural(), style)
-  }
+  for at, group in Group.all { put_title(edit frame, layout, group, titles[at]) }
+}
+
+// A title is centered on its ring, as far as its share of the row allows.
+fn put_title(edit frame: Frame, layout: Layout, group: Group, title: Str) {
+  (cell, width) = (layout.title_cell(group), tui.display_width(title))
+  room = title_room(group, frame.columns)
+  start = if group is :right { frame.columns - room } else { 0 }
+  column = (cell.column - width / 2).clamp(start, start + room - width)
+  frame.put(column, cell.row, title, Style { color: ring_color(group), bold: true })
 }
 
 fn draw_outlines(edit frame: Frame, layout: Layout) {

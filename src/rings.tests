@@ -1,15 +1,22 @@
-const topic = Topic { left: :noun("baker"), middle: :noun("singer"), right: :adjective("tall") }
+const titles: List<Text> = ["bakers", "singers", "tall people"]
 
 fn drawn(size: (Int, Int), look_of: fn(Region) -> Look) -> Text {
   var frame = Frame.new(size)
-  draw(edit frame, topic, look_of)
+  draw(edit frame, titles, look_of)
   frame.text()
 }
 
 fn outline_size(picture: Str) -> Int { picture.char_list().count(char => char is '⠁'..='⣿') }
 
 test "a label stays inside its region, and clear of the outlines" (wider: u8, taller: u8) {
-  (columns, rows) = (min_columns + Int(wider), min_rows + Int(taller))
+  check_labels(min_columns + Int(wider), min_rows + Int(taller))
+}
+
+test "it does so in the most cramped rings" {
+  check_labels(each(min_columns..min_columns + 4), each(min_rows..=roomy_rows))
+}
+
+fn check_labels(columns: Size, rows: Size) {
   layout = Layout(columns, rows)
   for region in Region.all {
     center = layout.cell(label_center(region))
@@ -24,11 +31,11 @@ test "a label stays inside its region, and clear of the outlines" (wider: u8, ta
 }
 
 test "each region is inside the rings that bear its groups' names" {
-  picture = drawn((min_columns, min_rows), region => {
+  picture = drawn((min_columns, roomy_rows), region => {
     groups = Group.all.filter(group => region.is_in(group))
     Look {
       fill: if region is :left_only { "░" } else { " " },
-      label: groups.map(group => "{topic.term(group).plural()[..1]}").join(""),
+      label: groups.map(group => "{titles[Int(group)][..1]}").join(""),
     }
   })
 

@@ -11,6 +11,7 @@ import ./picture { Picture }
 import ./rings
 import ./scene { Scene }
 import ./supplied { Sentence }
+import ./titles { Titles }
 import ./wording { capitalized, phrase }
 
 // The words need this much room beside the rings, which only grow once the words have plenty.
@@ -150,14 +151,26 @@ fn body(app: App, columns: Size, rows: Size) {
       ui.row(gap: 1, () => {
         // The rings are about twice as many columns wide as they're rows high.
         width = max(rings.min_columns, min(columns - roomy_text_columns, rows * 2))
-        height = max(rings.min_rows, min(rows, width / 2 + 1))
-        rings_canvas(app, scene.picture, :fixed(width), height)
-        ui.column(width: :fill, () => paragraphs(scene.said))
+        height = max(least_ring_rows(app.puzzle(), columns), min(rows, width / 2 + 1))
+        titles = Titles(app.puzzle().topic, width)
+        rings_canvas(app, scene.picture, titles, :fixed(width), height)
+
+        // The key has to be in view with the rings, but on a short screen the reply comes first.
+        parts = if rows >= rings.min_rows {
+          [titles.key, scene.said]
+        } else {
+          [scene.said, titles.key]
+        }
+
+        said = parts.filter(part => not part.is_empty()).join([feedback.gap])
+        ui.column(width: :fill, () => paragraphs(said))
       })
     } else {
       paragraphs(scene.said + [feedback.gap])
       if columns > rings.min_columns {  // The scrollbar takes a column.
-        rings_canvas(app, scene.picture, :fill, rings.min_rows)
+        titles = Titles(app.puzzle().topic, columns - 1)
+        rings_canvas(app, scene.picture, titles, :fill, rings.roomy_rows)
+        paragraphs(titles.key)
       } else {
         ui.text("Widen the window to see the rings.")
       }
@@ -165,10 +178,19 @@ fn body(app: App, columns: Size, rows: Size) {
   })
 }
 
-fn rings_canvas(app: App, picture: Picture, width: ui.Length, rows: Size) {
+// Statements that wrap take rows from the rings, whose bottom title has to stay in view.
+fn least_ring_rows(puzzle: Puzzle, columns: Size) -> Size {
+  does_wrap = [puzzle.premises.first, puzzle.premises.second].any(premise => {
+    tui.display_width("{puzzle.topic.say(premise)}.") > columns
+  })
+
+  if does_wrap { rings.min_rows } else { rings.roomy_rows }
+}
+
+fn rings_canvas(app: App, picture: Picture, titles: Titles, width: ui.Length, rows: Size) {
   puzzle = app.puzzle()
   ui.canvas(width, :fixed(rows), (edit frame) => {
-    rings.draw(edit frame, puzzle.topic, region => picture.look(region, puzzle, app.given()))
+    rings.draw(edit frame, titles.by_group, region => picture.look(region, puzzle, app.given()))
   })
 }
 
