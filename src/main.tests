@@ -1,9 +1,11 @@
 // These tests run the real main on a fake terminal. Time is simulated, so waiting takes no time.
 import sockets { FakeSignals }
-import system { FakeEnv, FakeLog, FakeStdin, FakeStdout }
+import system { FakeDisk, FakeEnv, FakeLog, FakeStdin, FakeStdout }
 import unix { FakeTerminal }
+import extra/tui
 
 with Env = FakeEnv.new(),
+  Fs, Disk, FileInfo, FileControl = FakeDisk.new(),
   Log = FakeLog.new(),
   Signals = FakeSignals.new(),
   Stdin = FakeStdin { input: [], stays_open: true },
@@ -48,4 +50,70 @@ test "the terminal is put back after SIGTERM" {
 test "it says so if there's no terminal" {
   Terminal.attached = false
   expect main() == 1 and Log.lines.any(line => line.contains("can't use the terminal"))
+}
+
+const week_3 = "# Week 3\nAll men are mortal. All Greeks are men.\n\nSome poets are rich; no rich people are sad\n"
+
+fn run_with_sheet(contents: Str, puzzle: Int = 1) -> u8 {
+  Fs.files["sheet.txt"] = copy contents.bytes
+  Env.arguments = ["--sheet", "sheet.txt", "--puzzle", "{puzzle}"]
+  main()
+}
+
+fn printed_errors() -> Text {
+  Stderr.write.calls.flat_map(call => call.args.bytes).utf8_lossy()
+}
+
+// What's on the screen just before Ctrl-Q, when these keys are typed at the sheet's second puzzle.
+fn screen_after(keys: Str) -> Text {
+  run_as_written()
+  Stdin.after(1s, keys)
+  Stdin.after(2s, "\x11")
+  expect run_with_sheet(week_3, 2) == 0 and Fs.files["sheet.txt"] == week_3.bytes
+
+  var screen = tui.Pane.new(80, 24, 0)
+  (drawn, _) = Stdout.out.cut_bytes("\x1b[?1049l")  // That puts the shell's screen back.
+  _ = screen.push(drawn)
+  screen.frame(0).text()
+}
+
+test "a sheet's puzzles take the place of the 64" {
+  both = "some poets are not sad\r\rall Greeks are mortal\r"
+  (keys, expected): (Text, Text) = each(
+    (" ", "Puzzle 2/2, 0 solved"),
+    ("some poets are not sad\r", "✓ It follows that some poets are not sad."),
+    (both, "Puzzle 1/2, 2 solved"),
+    ("{both}\x0fall A are B\rall B are C\r", "Puzzle 3/3, 2 solved"),
+  )
+  expect screen_after(keys).contains(expected)
+}
+
+test "a puzzle that isn't on the sheet is refused" {
+  expect run_with_sheet(week_3, each(0, 3)) == 2 and Stdout.out.is_empty()
+}
+
+test "every bad line is reported, and the screen isn't opened" {
+  contents = "All A are B. All B are C.\nAll A are B.\nNo A are B; some B are C\nAll A are B. All B are C. All A are C.\n"
+  expect run_with_sheet(contents) == 1 and Stdout.out.is_empty()
+
+  reason = "A line needs two statements, parted by a full stop or semicolon, but this has"
+  expect printed_errors() == "rings: line 2: {reason} 1.\nrings: line 4: {reason} 3.\n"
+}
+
+test "a sheet with no puzzles is refused" {
+  expect run_with_sheet("# Week 3\n") == 1 and Stdout.out.is_empty()
+  expect printed_errors().contains("sheet.txt: there are no puzzles")
+}
+
+test "a sheet that can't be read is refused" {
+  Env.arguments = ["--sheet", "missing.txt"]
+  expect main() == 1 and Stdout.out.is_empty() and printed_errors().contains("missing.txt")
+}
+
+test "a sheet may have 1 MB, and no more" {
+  run_as_written()
+  Stdin.after(1s, "\x11")
+  largest = week_3.pad_end(1_048_576, '#')
+  expect run_with_sheet("{largest}#") == 1 and printed_errors().contains("over 1 MB")
+  expect run_with_sheet(largest) == 0
 }

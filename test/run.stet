@@ -2,8 +2,8 @@
 //
 // Keep this to starting, a key or two and quitting. Test whole screens with a ui.Session.
 import exec
+import io
 import net
-import settings
 import tasks
 import extra/tui
 
@@ -15,8 +15,8 @@ fn wait_for(terminal: net.Conn, edit screen: tui.Pane, text: Str) {
   }
 }
 
-fn main() {
-  program = settings.program("PROGRAM") else panic("PROGRAM isn't set")
+// Each step has some keys to type, and the text that they should bring up.
+fn play(program: exec.Command, steps: [(Str, Str)]) {
   options = exec.Start {
     input: :terminal,
     output: :terminal,
@@ -29,13 +29,29 @@ fn main() {
   terminal = Exec.stream(child, :input) else panic("it has no terminal")
   var screen = tui.Pane.new(80, 24, 0)
   wait_for(terminal, edit screen, "Groups MAY be empty")
-  terminal.add("some bakers are tall\r".bytes)
-  wait_for(terminal, edit screen, "Bo: a baker, a singer, not tall")
-  terminal.add("\t".bytes)
-  wait_for(terminal, edit screen, "Groups are NEVER empty")
+  for (keys, text) in steps {
+    terminal.add(keys.bytes)
+    wait_for(terminal, edit screen, text)
+  }
+
   terminal.add("\x11".bytes)
 
   // Read to the end, since it can't end while the terminal's buffer is full.
   while tasks.limit_waits(10s, () => terminal.next()) is not none {}
   if not exec.wait_for_end(child) is :exited(0) { panic("it didn't end cleanly") }
+}
+
+fn main() {
+  program = Env.get("PROGRAM") else panic("PROGRAM isn't set")
+  play("{program}", [
+    ("some bakers are tall\r", "Bo: a baker, a singer, not tall"),
+    ("\t", "Groups are NEVER empty"),
+  ])
+
+  // No sheet has more puzzles than this one.
+  io.save("largest.txt", "no A is B;no B is C\n".repeat(52_428))
+  play("{program} --sheet largest.txt --puzzle 52428", [
+    ("nothing\r", "Puzzle 52428/52428, 1 solved"),
+    ("\x0fAll whales are mammals\rNo fish are mammals\r", "Puzzle 52429/52429, 1 solved"),
+  ])
 }
