@@ -102,7 +102,7 @@ fn words_of(typed: Str) -> List<Text> {
   var words = List<Text>()
   for word in spaced.trim().trim_suffix(".").trim_suffix("!").words() {
     match names.folded(word) {
-      "," => if words.pop() is some(last) { words.push(last + ",") }
+      "," => if edit words.last() is some(last) { last.add(",") }
       "aren't" => words.extend(["are", "not"])
       "isn't" => words.extend(["is", "not"])
       "n't" => words.push("not")

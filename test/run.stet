@@ -54,4 +54,8 @@ fn main() {
     ("nothing\r", "Puzzle 52428/52428, 1 solved"),
     ("\x0fAll whales are mammals\rNo fish are mammals\r", "Puzzle 52429/52429, 1 solved"),
   ])
+
+  // This took time in proportion to the square of its length.
+  io.save("commas.txt", "all A{",".repeat(1_048_000)} are B. all B are C.")
+  play("{program} --sheet commas.txt", [("", "All A are B.")])
 }
