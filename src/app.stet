@@ -33,6 +33,15 @@ pub type App {
 }
   claim @number <= @puzzles.size
 
+  // So a puzzle that's added starts without an answer.
+  claim every answered, _ in @answers { answered <= @puzzles.size }
+
+  // A puzzle is never changed or lost.
+  claim every method {
+    @puzzles.size >= old @puzzles.size
+      and every at, puzzle in old @puzzles.value { @puzzles[at] == puzzle }
+  }
+
   // An answer changes only when one is entered, and the setting only when it's switched.
   claim every method except [submit] { identical(@answers, old @answers) }
   claim every method except [switch_emptiness] { @emptiness == old @emptiness }
@@ -132,11 +141,42 @@ pub fn App.start_entry(edit self) {
 pub fn App.submit_statement(edit self) {
   require @entry is not none
 
+  spec typed = old @draft
+  spec count = old @puzzles.size
+  spec earlier = old @entry?.first
+
+  // A statement is kept just as it was read, or else it's handed back and adds nothing.
+  claim if not typed.is_blank() and earlier is none {
+    @puzzles.size == count
+      and if supplied.read_first(typed) returns sentence {
+        @entry == Entry { first: sentence }
+      } else {
+        @has_handed_back(typed, earlier)
+      }
+  }
+
+  claim if not typed.is_blank() and earlier is some(one) {
+    if supplied.read_sentence(typed) returns other
+        and supplied.puzzle(count + 1, one, other) returns made {
+      @puzzles.size == count + 1
+        and @number == count + 1
+        and @puzzle() == made
+        and @entry is none
+        and not @answers.has(@number)
+    } else {
+      @puzzles.size == count and @has_handed_back(typed, earlier)
+    }
+  }
+
   @is_help_open = false
   if @draft.is_blank() { return @clear_draft() }
 
   first = @entry?.first
   @accept_statement(first) catch fault { @entry = Entry { first, fault } }
+}
+
+spec fn App.has_handed_back(self, typed: Str, first: Sentence?) -> Bool {
+  @draft == typed and @entry is some(entry) and entry.fault is not none and entry.first == first
 }
 
 fn App.accept_statement(edit self, first: Sentence?) {
@@ -152,6 +192,8 @@ fn App.accept_statement(edit self, first: Sentence?) {
 
 // Clears the draft, or if there isn't one, gives up any entry.
 pub fn App.cancel(edit self) {
+  claim @number == old @number and @puzzles.size == old @puzzles.size
+
   if @draft.is_empty() { @entry = none }
   @clear_draft()
 }

@@ -16,6 +16,7 @@ pub type Flaw =
 
 // Two names are the same group exactly when they have the same key.
 pub type Name { pub readonly text: Text, pub readonly key: Text }
+  claim @key == key_of(@text)
 
 pub fn Name.new(text: Str) -> Name {
   require not text.is_empty()

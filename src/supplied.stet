@@ -41,7 +41,36 @@ fn read_name(text: Str) -> Name {
   Name(text) catch flaw { fail Fault.bad_name(flaw) }
 }
 
+spec fn is_named(group: Group, name: Name, topic: Topic) -> Bool {
+  topic.term(group) is :label(label) and label.key == name.key
+}
+
+spec fn says(premise: Statement, sentence: Sentence, topic: Topic) -> Bool {
+  premise.form == sentence.form
+    and is_named(premise.subject, sentence.subject, topic)
+    and is_named(premise.predicate, sentence.predicate, topic)
+}
+
+// Each statement has two groups, and exactly one of the first's is in the second.
+spec fn is_pair(first: Sentence, second: Sentence) -> Bool {
+  (a, b, c, d) = (first.subject.key, first.predicate.key, second.subject.key, second.predicate.key)
+  a != b and c != d and (a == c or a == d) != (b == c or b == d)
+}
+
 pub fn puzzle(number: PuzzleNumber, first: Sentence, second: Sentence) -> Puzzle {
+  claim (fails Fault.wrong_groups(_)) == not is_pair(first, second)
+  claim if succeeds {
+    says(result.premises.first, first, result.topic)
+      and says(result.premises.second, second, result.topic)
+  }
+
+  // No group gets two rings.
+  claim if succeeds {
+    every name in [first.subject, first.predicate, second.subject, second.predicate] {
+      Group.all.count(group => is_named(group, name, result.topic)) == 1
+    }
+  }
+
   groups = groups_in(first, second)
   if groups.size != 3
       or second.subject.key == second.predicate.key
