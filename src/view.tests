@@ -2,6 +2,7 @@
 import ./audit
 import ./course { built_in_count }
 import ./english { keys_to_add, labeled }
+import ./judging
 import ./model
 
 const up = "\x1b[A"
@@ -271,6 +272,21 @@ test "a narrow screen has the rings below the words, and scrolls back for a verd
 test "an answer that's handed back again is explained again, after scrolling" {
   keys = "bakers are tall\r{page_down}{page_down}{home}most \r"
   expect screen_after(keys, size: (50, 20)).contains("I can't read that")
+}
+
+test "the least usable size shows each puzzle and its verdict, and scrolls to the rings" {
+  puzzle = Puzzle(each(1..=built_in_count))
+  least = (38, 12)
+  screen = single_spaced(screen_after("\tnothing\r", puzzle.number, least).replace("┃", ""))
+  expect screen.starts_with("Groups are NEVER empty")
+  for premise in [puzzle.premises.first, puzzle.premises.second] {
+    expect screen.contains(capitalized(puzzle.topic.say(premise)))
+  }
+
+  verdict = judging.judge(:nothing, puzzle.given(:never_empty))
+  expect screen.contains(feedback.headline(verdict, puzzle.topic).text)
+  expect screen_after(page_down.repeat(20), puzzle.number, least)
+    .contains("  {puzzle.topic.middle.plural()}")
 }
 
 test "the rings aren't drawn in less room than they need" {
