@@ -98,11 +98,12 @@ test "the longest names are matched to their rings, even in wide letters" {
   check_matched(["1", "2", "3"][..].map(start => "{start}{letter.repeat(39)}"))
 }
 
+// None of these can be cut to a word that a name may not have, as "north" could be to "no".
 table Word | text: Str {
   short    | "in"
-  medium   | "north"
-  longer   | "northern"
-  longest  | "northeasternmost"
+  medium   | "south"
+  longer   | "southern"
+  longest  | "southeasternmost"
   wide     | "哲学者"
 }
 
