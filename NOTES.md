@@ -1,12 +1,10 @@
 # Notes
 
 ## Open questions
-- **Is the “A” in "all A students are keen" an article?** It's taken as one and skipped, so that reads "All students are keen". Only an "A" with no other word in its name is kept. Write "A-students".
-- **Does "spacing" cover a missing space?** No, only how many there are. "Black birds" and "blackbirds" are two groups.
-- **Does "all-rounders" contain the word "all"?** No. Words are parted by spaces, so it's a name, and so is "people who don't smoke".
-- **How large is 1 MB?** A sheet may have 1,048,576 bytes.
-- **May groups be empty at the start?** The spec names the setting but not its default. They may, as in modern logic.
-- **Is a weak conclusion right?** Yes. "Some" is accepted whenever it follows, even if "all" does too.
+- **What if a name is one slip from two groups?** It's handed back, naming them, even if one is the middle group. The ticket would have it count as both, but rule 6 forbids a guess. A name that's spelled right is always its own group, however close another is.
+- **Is a slip forgiven when it makes another word?** Yes, with the remark, since the tutor knows no grammar. So "atypical" is read as "typical", and "some bakers are all" as "some bakers are tall".
+- **Does Ctrl-O leave the puzzle?** Only once the new one opens. After giving up with Esc, the remark on a corrected name is still there.
+- **Should an answer's opening "A" be handed back too?** The ticket only changes supplied statements, so in an answer "all A students…" is still about "students".
 
 ## Rules that must always hold
 1. I'm told that my conclusion follows only if it's true in every world that the statements allow, and whenever it is, I'm told so.
@@ -14,18 +12,25 @@
 3. "Nothing" is right only when no conclusion about the outer groups follows.
 4. The rings never call a region empty or occupied unless it has to be.
 5. I can always see whether groups may be empty, and everything on the screen obeys that setting.
-6. I'm judged on what I typed. If it's unclear, I'm asked again, and nothing is guessed.
+6. I'm judged on what I typed, with a slip of one letter forgiven in each name. If it's unclear, I'm asked again, and nothing is guessed.
 7. A puzzle that I supply says just what I wrote, with the same groups in the same places, or it's handed back. No part is dropped or guessed.
 8. Whatever its groups are called, it gets the same verdicts as the built-in puzzle of the same shape, and rules 1 to 6 hold for it.
 9. Adding a puzzle, or giving up, never changes my other answers or the setting.
+10. An answer with a forgiven slip gets the same verdict, rings, cast and score as it does when it's spelled right.
+11. I'm always told when I was judged on a corrected name.
 
 ## Other rules
+- Groups may be empty at the start.
+- A weak conclusion is right: "some" is accepted whenever it follows, even if "all" does too.
 - A conclusion is one of eight statements: all, no, some or some-not, in either direction. So "nothing" is right, without remark, even where someone has to be in neither outer group.
 - A conclusion that mentions the middle group, or one group twice, is handed back and not judged.
 - An opening "no", "none" or "not" that's followed by a comma, or a "no" or "none" that's followed by an article, is handed back, since it could be a reply, as in "No, bakers are tall". Other commas are ignored, except inside a name that's being supplied.
 - A "the" after the verb, as in "all bakers are the tall people", is handed back, since it could mean the whole group.
 - In any statement or answer, a no-break space counts as a space.
 - What can't be read stays in the input to be corrected, and doesn't change the score. The tutor's objection stays up while I retype, and hides the last verdict until I enter an answer or an empty line, press Esc or leave the puzzle.
+- A slip may be in any accepted way of writing a name, including a closing "people" or "person". Adding or dropping a whole word is never a slip, even if the word has one letter.
+- An opening article, or a "not" after the verb, is never taken for a misspelled part of a name. So "are not dogs" isn't read as "are hot dogs".
+- The remark on a corrected name quotes it with the capitals that I typed. Entering any text ends the remark, even text that's handed back. Esc, the help and an empty line that doesn't move on all keep it.
 - A mistaken "nothing" is shown the strongest conclusion that follows, with its proof. No cast could refute it.
 - A puzzle counts as solved while its latest answer is right under the current setting, however many tries that took.
 - When the other setting would reverse a verdict, the tutor says so.
@@ -37,6 +42,9 @@
 - Ctrl-O drops a half-typed answer, as turning does. Pressed again, it keeps the statements typed so far.
 - The first statement's outer group gets the left ring, and the second's gets the right.
 - A supplied name's length is counted without its article or extra spaces. An accent is the same whether it's part of its letter or a character of its own.
+- In a supplied statement, an "a" that opens a longer name is skipped only if it's a small letter after the verb. Otherwise the statement is handed back, advising a hyphen, even after "no".
+- A missing space makes another name, so "black birds" and "blackbirds" are two groups. Words are parted only by spaces, so "all-rounders" and "people who don't smoke" are names.
 - Two things are handed back because no answer could name the group without a guess: a name that still opens with an article once one is skipped, as in "all the A team", and a pair with names such as "age" and "of age".
 - A name that's too long for its ring is cut to some words that tell it from the other two. If none do, the ring gets a number, and a key gives the name whole.
+- A sheet may have 1,048,576 bytes.
 - A sheet's line may end with a full stop or a semicolon, and a comment may be indented. A line that isn't UTF-8 is a bad line, even if it's a comment.
