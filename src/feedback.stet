@@ -65,6 +65,8 @@ pub fn reason_for(fault: Fault) -> Text {
   match fault {
     :not_a_statement => "I can't read that as a statement with all, some or no."
     :bad_name(flaw) => on_flaw(flaw)
+    :doubtful_a =>
+      "An opening “a” could be part of a name. Use a hyphen, as in “A-students”, or leave it out."
     :one_group(name) => "A statement needs two groups, but both of these are {name.text}."
     :the_after_the_verb => leave_out_the
     :ambiguous(subject, predicate) => which_meaning(subject.text, predicate.text)

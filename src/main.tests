@@ -100,6 +100,12 @@ test "every bad line is reported, and the screen isn't opened" {
   expect printed_errors() == "rings: line 2: {reason} 1.\nrings: line 4: {reason} 3.\n"
 }
 
+test "a sheet with an opening A in a name is refused, advising a hyphen" {
+  expect run_with_sheet("All A students are keen. Some students are lazy.") == 1
+  expect printed_errors().starts_with("rings: line 1: First statement: An opening “a”")
+  expect printed_errors().contains("hyphen") and Stdout.out.is_empty()
+}
+
 test "a sheet with no puzzles is refused" {
   expect run_with_sheet("# Week 3\n") == 1 and Stdout.out.is_empty()
   expect printed_errors().contains("sheet.txt: there are no puzzles")

@@ -29,7 +29,7 @@ const no_break_spaces = ["\u{a0}", "\u{2007}", "\u{202f}"]
 
 // A statement that's been taken apart, before anything is made of its names. Each word is as it was
 // typed, with any comma that follows it. The form is none if it has two meanings.
-pub data Clause { form: Form?, subject: List<Text>, predicate: List<Text> }
+pub data Clause { form: Form?, subject: List<Text>, predicate: List<Text>, could_be_reply: Bool }
 
 pub fn Clause.of(typed: Str) -> Clause? {
   words = words_of(typed)
@@ -40,6 +40,7 @@ pub fn Clause.of(typed: Str) -> Clause? {
     form: form_of(quantifier, opens_with(after_verb, ["not"])),
     subject: rest[..verb_at],
     predicate: without_leading(after_verb, ["not"]),
+    could_be_reply: has_article_after_no(words),
   }
 }
 
@@ -49,6 +50,13 @@ pub fn Clause.predicate_name(self) -> Text { name_in(@predicate) }
 
 pub fn Clause.has_the_after_the_verb(self) -> Bool { opens_with(@predicate, ["the"]) }
 
+// As in "all A students are keen". Only a small "a" after the verb is plainly an article.
+pub fn Clause.has_doubtful_a(self) -> Bool {
+  subject = without_leading(@subject, ["of"])
+  (subject.size > 1 and opens_with(subject, ["a"]))
+    or (@predicate.size > 1 and @predicate[0].trim_chars(",") == "A")
+}
+
 pub fn read_answer(typed: Str, topic: Topic) -> Answer {
   claim if succeeds and result is :conclusion(statement) { statement.links(:left, :right) }
 
@@ -56,6 +64,7 @@ pub fn read_answer(typed: Str, topic: Topic) -> Answer {
   if ways_to_say_nothing.has(plain(words.join(" "))) and not is_reply(words) { return :nothing }
 
   clause = Clause.of(typed) else fail Problem.not_a_statement
+  if clause.could_be_reply { fail Problem.not_a_statement }
   subject = subject_group(clause.subject, topic) else fail unreadable(clause.subject_name())
   predicate =
     group_called(clause.predicate_name(), topic) else fail unreadable(clause.predicate_name())
@@ -129,8 +138,12 @@ fn split_quantifier(words: [Text]) -> (Quantifier, [Text])? {
 
 // As in "No, bakers are tall". To read that as "no bakers" would reverse what the student meant.
 fn is_reply(words: [Text]) -> Bool {
+  opens_with(words, ["no", "none", "not"]) and words[0].ends_with(",")
+}
+
+// As in "No a baker is tall", which could be a reply without its comma.
+fn has_article_after_no(words: [Text]) -> Bool {
   match words.first_items(3).map(word => plain(word)) {
-    ["no" | "none" | "not", ..] if words[0].ends_with(",") => true
     ["no" | "none", "a", "are" | "is"] => false
     ["no" | "none", second, ..] => names.articles.has(second)
     else => false

@@ -237,11 +237,13 @@ test "after any one slip, a text means the same as a statement and as an answer"
     answer: Answer? = read_answer(typed, groups) catch _ { none }
     sentence: supplied.Sentence? = supplied.read_first(typed) catch _ { none }
     if answer is some(:conclusion(conclusion)) {
-      // A comma is passed over inside a name that's known, but can't be put into a new one.
-      expect if sentence is some(read) {
-        is_same_statement(read, conclusion, groups)
+      if typed.contains(" a {groups.term(conclusion.subject).plural()}") {
+        expect supplied.read_first(typed) fails :doubtful_a
+      } else if sentence is some(read) {
+        expect is_same_statement(read, conclusion, groups)
       } else {
-        typed.contains("tall , people")
+        // A comma is passed over inside a name that's known, but can't be put into a new one.
+        expect typed.contains("tall , people")
       }
     } else if sentence is some(read) {
       expect not conclusions.any(conclusion => is_same_statement(read, conclusion, groups))

@@ -12,6 +12,8 @@ pub data Sentence { form: Form, subject: Name, predicate: Name }
 pub type Fault =
   | not_a_statement
   | bad_name(Flaw)
+  // The "A" of "A students" could be an article or part of the name.
+  | doubtful_a
   | one_group(Name)
   | the_after_the_verb
   | ambiguous(subject: Name, predicate: Name)
@@ -22,6 +24,9 @@ pub type Fault =
 
 pub fn read_sentence(typed: Str) -> Sentence {
   clause = Clause.of(typed) else fail Fault.not_a_statement
+  if clause.has_doubtful_a() { fail Fault.doubtful_a }
+  if clause.could_be_reply { fail Fault.not_a_statement }
+
   subject = read_name(clause.subject_name())
   predicate = read_name(clause.predicate_name())
   if clause.has_the_after_the_verb() { fail Fault.the_after_the_verb }

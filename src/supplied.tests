@@ -47,7 +47,9 @@ test "what's unclear in a conclusion is unclear in a statement" {
     "all cats are the",
     "No, cats are dogs",
     "Not, all cats are dogs",
-    "no a cat is a dog",
+    "No, a cat is a dog",
+    "no an owl is a dog",
+    "none the cats are dogs",
   )
   expect read_first(typed) fails :not_a_statement
   expect read_first("all cats are not dogs") fails :ambiguous(
@@ -55,6 +57,31 @@ test "what's unclear in a conclusion is unclear in a statement" {
     Name { text: "dogs", .. },
   )
   expect read_first("all cats are the pets") fails :the_after_the_verb
+}
+
+test "an a that opens a longer name is handed back, unless it's small and after the verb" {
+  opening = each("all", "every", "not all", "some", "some of", "no", "none", "So, none of")
+  verb = each("are", "is not", "aren't")
+  for (subject, predicate) in [
+    ("A students", "keen"),
+    ("a cat", "a dog"),
+    ("A, students", "keen"),
+    ("A people", "keen"),
+    ("girls", "A students"),
+    ("girls", "A, students"),
+  ] {
+    typed = "{opening} {subject} {verb} {predicate}"
+    expect read_first(typed) fails :doubtful_a
+    expect pair_of("all girls are keen", typed) fails :doubtful_a
+  }
+}
+
+test "any other a is read as it was meant" {
+  expect shown("all A-students are keen", "no A are keen")
+    == "all A-students are keen; no A are keen; A-students|keen|A"
+  expect shown("every whale is a mammal", "some grade A fish isn't a mammal")
+    == "all whale are mammal; some grade A fish are not mammal; whale|mammal|grade A fish"
+  expect shown("every B is A", "every C is an A") == "all B are A; all C are A; B|A|C"
 }
 
 test "a statement is refused if either name is" {

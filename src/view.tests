@@ -376,10 +376,23 @@ test "a first statement that's handed back stays to be corrected, with the reaso
     ("all {"x".repeat(41)} are cats", "at most 40 characters"),
     ("all cats are pets?", "can't contain “?”"),
     ("all the A team are heroes", "can't open with another"),
+    ("all A students are keen", "Use a hyphen, as in “A-students”"),
+    ("all a students are keen", "Use a hyphen, as in “A-students”"),
+    ("some girls are A students", "Use a hyphen, as in “A-students”"),
+    ("no a cat is a dog", "Use a hyphen, as in “A-students”, or leave it out."),
   )
   screen = words_after("{add}{typed}\r")
   expect screen.contains("First: {typed} ─") and screen.contains(reason)
   expect screen_after("{add}{typed}\r{rub_out}\r") == screen_after(add)
+}
+
+test "an A that can't be mistaken is accepted in a first statement" {
+  (typed, shown) = each(
+    ("all A-students are keen", "All A-students are keen."),
+    ("all A are B", "All A are B."),
+    ("every whale is a mammal", "All whale are mammal."),
+  )
+  expect words_after("{add}{typed}\r").contains("{shown} Second:")
 }
 
 test "while I type a puzzle in, the last one is hidden, and Tab and F1 work" {
