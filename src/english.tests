@@ -150,6 +150,29 @@ pub fn plain_wordings() -> List<Wording> {
   found
 }
 
+// Every text that's one slip from this one, if these are the only letters.
+pub fn misspellings(text: Str, alphabet: Str = "abcdefghijklmnopqrstuvwxyz") -> Set<Text> {
+  letters = alphabet.char_list()
+  var found = Set<Text>(), before = ""
+  for here in text.chars {
+    after = text.trim_prefix("{before}{here}")
+    found.extend(letters.map(added => "{before}{added}{here}{after}"))
+    if letters.has(here) {
+      found.add("{before}{after}")
+      found.extend(letters.map(changed => "{before}{changed}{after}"))
+      for next in letters {
+        if after.strip_prefix("{next}") is some(rest) { found.add("{before}{next}{here}{rest}") }
+      }
+    }
+
+    before.push_char(here)
+  }
+
+  found.extend(letters.map(added => "{text}{added}"))
+  found.retain(each => each != text)
+  found
+}
+
 // Groups with names that were supplied.
 pub fn labeled(left: Str, middle: Str, right: Str) -> Topic {
   Topic { left: :label(Name(left)), middle: :label(Name(middle)), right: :label(Name(right)) }

@@ -5,6 +5,7 @@ pub const max_length = 40
 pub const articles = ["a", "an", "the"]
 
 const reserved_words = ["all", "every", "some", "no", "none", "not", "is", "are"]
+const closing_words = ["people", "person"]
 const other_apostrophes = ["’", "‘", "ʼ"]
 
 pub type Flaw =
@@ -23,6 +24,22 @@ pub fn Name.new(text: Str) -> Name {
 
   if flaw_in(text) is some(flaw) { fail flaw }
   Name { text, key: key_of(text) }
+}
+
+// A name may have any number of closing words, so its spellings can't all be listed. These are the
+// nearest ones to `typed`, which has been folded.
+pub fn Name.spellings_near(self, typed: Str) -> List<Text> {
+  key_size = @key.words().count()
+  closing_words.map(closing => {
+    var spelling = copy @key
+    for at, word in typed.words().list() {
+      if at >= key_size {
+        spelling.add(" {if closing_words.has(word) { word } else { closing }}")
+      }
+    }
+
+    spelling
+  })
 }
 
 fn flaw_in(text: Str) -> Flaw? {
@@ -45,19 +62,20 @@ fn flaw_in(text: Str) -> Flaw? {
 }
 
 fn is_allowed(char: Char) -> Bool {
-  is_accent = unicode.category(char) is :nonspacing_mark | :spacing_mark
   is_hyphen = char is '-' | '\u{2010}' | '\u{2011}'
   is_apostrophe = folded("{char}") == "'"
-  is_text = unicode.is_letter(char) or is_accent or unicode.is_digit(char)
+  is_text = unicode.is_letter(char) or is_accent(char) or unicode.is_digit(char)
 
   // Some letters and accents are invisible, and would make two groups look like one.
   (is_text and not unicode.is_default_ignorable(char)) or char == ' ' or is_hyphen or is_apostrophe
 }
 
+pub fn is_accent(char: Char) -> Bool { unicode.category(char) is :nonspacing_mark | :spacing_mark }
+
 pub fn key_of(text: Str) -> Text {
   plain = folded(text)
   var words = plain.words().list()
-  while words is [_, .., "people" | "person"] { _ = words.pop() }
+  while words is [_, .., last] and closing_words.has(last) { _ = words.pop() }
   words.join(" ")
 }
 

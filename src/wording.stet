@@ -1,6 +1,7 @@
 // Gives the groups names, and puts statements into English.
 import ./logic { Form, Group, Region, Statement }
 import ./names { Name }
+import ./slips { is_one_slip }
 
 // A noun is given in the singular, and its plural has to be made by adding an s. A label is a name
 // that was supplied. Nothing is known of its grammar, so it's never changed.
@@ -39,6 +40,18 @@ pub fn Term.is_called(self, name: Str) -> Bool {
     :adjective(word) => name == word or name == "{word} person"
     :label(label) => names.key_of(name) == label.key
   }
+}
+
+// Whether `name` is one slip from something that the group is called. A missing name never is,
+// even if the group's has only one letter.
+pub fn Term.is_nearly_called(self, name: Str) -> Bool {
+  spellings: List<Text> = match self {
+    :noun(word) => [@plural(), word]
+    :adjective(word) => [@plural(), word, "{word} person"]
+    :label(label) => label.spellings_near(name)
+  }
+
+  not name.is_empty() and spellings.any(spelling => is_one_slip(name, spelling))
 }
 
 // The names of a puzzle's groups.
