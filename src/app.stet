@@ -3,7 +3,7 @@
 import ./course { Puzzle, PuzzleNumber }
 import ./judging { Answer, Verdict, judge }
 import ./logic { Emptiness, Given, conclusions }
-import ./reading { Problem, read_answer }
+import ./reading { Correction, Problem, Reading, read_answer }
 import ./supplied { Fault, Sentence }
 
 pub table Step | offset: i8 {
@@ -25,6 +25,8 @@ pub type App {
   answers: Map<PuzzleNumber, Answer> = Map(),
   // Why the last thing that was entered couldn't be judged.
   pub readonly problem: Problem? = none,
+  // The slips that were forgiven in the last thing that was entered, until its puzzle is left.
+  pub readonly corrections: List<Correction> = [],
   // When nothing follows, the position of the conclusion whose counterexample is on show.
   pub readonly browsed: Size = 0,
   // While there's one of these, the draft is a statement, and the current puzzle is hidden.
@@ -98,8 +100,8 @@ pub fn App.submit(edit self) {
   spec typed = old @draft
   spec topic = (old self).puzzle().topic
   claim if typed.is_blank() { identical(@answers, old @answers) } else { @number == old @number }
-  claim if not typed.is_blank() and read_answer(typed, topic) returns answer {
-    @answers.get(@number) == answer and @problem is none and @draft.is_empty()
+  claim if not typed.is_blank() and read_answer(typed, topic) returns reading {
+    @answers.get(@number) == reading.answer and @problem is none and @draft.is_empty()
   }
 
   claim if not typed.is_blank() and read_answer(typed, topic) fails problem {
@@ -119,12 +121,14 @@ pub fn App.submit(edit self) {
     return
   }
 
-  answer = read_answer(@draft, @puzzle().topic) catch problem {
+  Reading { answer, corrections } = read_answer(@draft, @puzzle().topic) catch problem {
     @problem = problem
+    @corrections.clear()
     return
   }
 
   @answers[@number] = answer
+  @corrections = corrections
   @browsed = 0
   @clear_draft()
 }
@@ -208,6 +212,7 @@ fn App.open(edit self, number: PuzzleNumber) {
 
   @number = number
   @entry = none
+  @corrections.clear()
   @browsed = 0
   @clear_draft()
 }

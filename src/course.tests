@@ -1,3 +1,4 @@
+import ./english { uncorrected }
 import ./logic { conclusions }
 import ./reading { read_answer }
 
@@ -23,7 +24,7 @@ test "each puzzle keeps its number" {
 test "each conclusion can be typed in each topic" {
   for topic in topics {
     for conclusion in conclusions {
-      expect read_answer(topic.say(conclusion), topic) == :conclusion(conclusion)
+      expect read_answer(topic.say(conclusion), topic) == uncorrected(conclusion)
     }
   }
 }

@@ -4,6 +4,7 @@ import ./judging { Answer }
 import ./logic { Group, Premises, Region, Statement }
 import ./model
 import ./names { Name }
+import ./reading { Reading }
 import ./wording { Term, Topic }
 
 pub type Amount = all_of | not_all_of | some_of | none_of
@@ -149,6 +150,9 @@ pub fn plain_wordings() -> List<Wording> {
 
   found
 }
+
+// How a conclusion is read when both of its names are spelled right.
+pub fn uncorrected(conclusion: Statement) -> Reading { Reading { answer: :conclusion(conclusion) } }
 
 // Every text that's one slip from this one, if these are the only letters.
 pub fn misspellings(text: Str, alphabet: Str = "abcdefghijklmnopqrstuvwxyz") -> Set<Text> {

@@ -4,7 +4,7 @@ import ./course { Puzzle }
 import ./judging { Counterexample, Verdict }
 import ./logic { Emptiness, Group, Region, Statement }
 import ./names { Flaw }
-import ./reading { Problem }
+import ./reading { Correction, Problem }
 import ./supplied { Fault }
 import ./wording { Topic, capitalized, listed, phrase }
 
@@ -32,7 +32,11 @@ pub fn question(topic: Topic) -> List<Paragraph> {
 pub fn on_problem(problem: Problem, topic: Topic) -> List<Paragraph> {
   message: Text = match problem {
     :not_a_statement => "I can't read that as a conclusion."
-    :unknown_group(name) => "There's no group called “{name}” here."
+    :unknown_group(name) => no_group_called(name)
+    :near_several(name, groups) => {
+      choices = groups.map(group => "“{topic.term(group).plural()}”")
+      "{no_group_called(name)} Do you mean {choices.join(" or ")}?"
+    }
     :not_the_outer_groups =>
       "A conclusion connects {outer_groups(topic)}, and leaves {topic.middle.plural()} out."
     :ambiguous(subject, predicate) =>
@@ -42,6 +46,8 @@ pub fn on_problem(problem: Problem, topic: Topic) -> List<Paragraph> {
 
   [Paragraph(message, :caution), gap] + question(topic)
 }
+
+fn no_group_called(name: Str) -> Text { "There's no group called “{name}” here." }
 
 fn which_meaning(subject: Str, predicate: Str) -> Text {
   strong = phrase(:none_are, subject, predicate)
@@ -103,6 +109,10 @@ pub fn headline(verdict: Verdict, topic: Topic) -> Paragraph {
 
   if verdict.is_right() { return Paragraph { lead: "✓", text, tone: :right } }
   Paragraph { lead: "✗", text, tone: :wrong }
+}
+
+pub fn on_correction(correction: Correction, topic: Topic) -> Paragraph {
+  Paragraph("I read “{correction.typed}” as “{topic.term(correction.group).plural()}”.", :caution)
 }
 
 // For an answer that the other setting would judge the other way.

@@ -8,12 +8,19 @@ import ./wording { Topic }
 pub type Problem =
   | not_a_statement
   | unknown_group(Text)
+  // The name is one slip from each of these groups.
+  | near_several(Text, List<Group>)
   // It mentions the middle group, or the same group twice.
   | not_the_outer_groups
   // "All bakers are not tall" can mean that none are, or only that some aren't.
   | ambiguous(subject: Group, predicate: Group)
   // "All bakers are the tall people" can mean that the two groups are the same.
   | the_after_the_verb
+
+// A name, as it was typed, that was taken for this group's in spite of a slip.
+pub data Correction { typed: Text, group: Group }
+
+pub data Reading { answer: Answer, corrections: List<Correction> = [] }
 
 type Quantifier = all_of | not_all_of | some_of | none_of
 
@@ -57,35 +64,67 @@ pub fn Clause.has_doubtful_a(self) -> Bool {
     or (@predicate.size > 1 and @predicate[0].trim_chars(",") == "A")
 }
 
-pub fn read_answer(typed: Str, topic: Topic) -> Answer {
-  claim if succeeds and result is :conclusion(statement) { statement.links(:left, :right) }
+pub fn read_answer(typed: Str, topic: Topic) -> Reading {
+  claim if succeeds and result.answer is :conclusion(statement) { statement.links(:left, :right) }
 
   words = words_of(typed)
-  if ways_to_say_nothing.has(plain(words.join(" "))) and not is_reply(words) { return :nothing }
+  if ways_to_say_nothing.has(plain(words.join(" "))) and not is_reply(words) {
+    return Reading { answer: :nothing }
+  }
 
   clause = Clause.of(typed) else fail Problem.not_a_statement
   if clause.could_be_reply { fail Problem.not_a_statement }
-  subject = subject_group(clause.subject, topic) else fail unreadable(clause.subject_name())
-  predicate =
-    group_called(clause.predicate_name(), topic) else fail unreadable(clause.predicate_name())
+
+  var corrections = List<Correction>()
+  subject = group_meant(subject_names(clause.subject), topic, edit corrections)
+  predicate = group_meant([clause.predicate_name()], topic, edit corrections)
   if (subject, predicate) is not (:left, :right) | (:right, :left) {
     fail Problem.not_the_outer_groups
   }
 
   if clause.has_the_after_the_verb() { fail Problem.the_after_the_verb }
   form = clause.form else fail Problem.ambiguous(subject, predicate)
-  :conclusion(Statement(form, subject, predicate))
+  Reading { answer: :conclusion(Statement(form, subject, predicate)), corrections }
+}
+
+// This forgives no slip.
+pub fn subject_group(words: [Text], topic: Topic) -> Group? {
+  group_called(subject_names(words), topic)
 }
 
 // An opening "of" is skipped, unless it's part of a name such as "of royal blood".
-pub fn subject_group(words: [Text], topic: Topic) -> Group? {
-  group_called(name_in(without_leading(words, ["of"])), topic)
-    else group_called(name_in(words), topic)
+fn subject_names(words: [Text]) -> List<Text> {
+  [name_in(without_leading(words, ["of"])), name_in(words)]
 }
 
-fn group_called(name: Str, topic: Topic) -> Group? {
-  wanted = plain(name)
-  Group.all.first_where(group => topic.term(group).is_called(wanted))
+// `choices` are the ways to read one name. A slip is forgiven only if none of them is spelled
+// right, and just one group could be meant.
+fn group_meant(choices: [Text], topic: Topic, edit corrections: List<Correction>) -> Group {
+  if group_called(choices, topic) is some(group) { return group }
+
+  near = Group.all.filter_map(group => {
+    typed = try choices.first_where(name => topic.term(group).is_nearly_called(plain(name)))
+    Correction { typed, group }
+  })
+
+  found = near.first() else fail unreadable(choices[0])
+  if near.size > 1 {
+    fail Problem.near_several(found.typed, near.map(each => each.group))
+  }
+
+  corrections.push(found)
+  found.group
+}
+
+fn group_called(choices: [Text], topic: Topic) -> Group? {
+  for name in choices {
+    wanted = plain(name)
+    if Group.all.first_where(group => topic.term(group).is_called(wanted)) is some(group) {
+      return group
+    }
+  }
+
+  none
 }
 
 fn unreadable(name: Str) -> Problem {

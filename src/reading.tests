@@ -1,5 +1,5 @@
 import ./course { Puzzle, BuiltInNumber }
-import ./english { Wording, labeled }
+import ./english { Wording, labeled, misspellings, uncorrected }
 import ./logic { conclusions }
 import ./supplied
 
@@ -7,7 +7,7 @@ const topic = Topic { left: :noun("baker"), middle: :noun("singer"), right: :adj
 
 // How the tutor would say back what it understood.
 fn heard(typed: Str) -> Text {
-  match read_answer(typed, topic) {
+  match read_answer(typed, topic).answer {
     :conclusion(statement) => topic.say(statement)
     :nothing => "nothing"
   }
@@ -15,7 +15,7 @@ fn heard(typed: Str) -> Text {
 
 test "each conclusion is read as it's said" {
   for conclusion in conclusions {
-    expect read_answer(topic.say(conclusion), topic) == :conclusion(conclusion)
+    expect read_answer(topic.say(conclusion), topic) == uncorrected(conclusion)
   }
 }
 
@@ -100,7 +100,7 @@ test "any text is either read or refused" (before: Text, after: Text) {
 fn check_reading(typed: Str, meant: Wording, groups: Topic) {
   (subject, predicate) = (meant.subject, meant.predicate)
   if meant.meaning() is some(conclusion) {
-    expect read_answer(typed, groups) == :conclusion(conclusion)
+    expect read_answer(typed, groups) == uncorrected(conclusion)
   } else if subject == predicate or subject is :middle or predicate is :middle {
     expect read_answer(typed, groups) fails :not_the_outer_groups
   } else {
@@ -126,24 +126,70 @@ test "each conclusion is read as it's said, even if a name looks like part of th
   )
   groups = labeled(name, "B", "C")
   for conclusion in conclusions {
-    expect read_answer(groups.say(conclusion), groups) == :conclusion(conclusion)
+    expect read_answer(groups.say(conclusion), groups) == uncorrected(conclusion)
   }
 }
 
 test "A by itself is a name, and is an article before any other word" {
   groups = labeled("A", "B", "C")
   typed = each("no a are c", "No A is a C", "none of the A are C", "no a, are c")
-  expect read_answer(typed, groups) == :conclusion(Statement(:none_are, :left, :right))
-  expect read_answer("every C is an A", groups) == :conclusion(Statement(:all_are, :right, :left))
+  expect read_answer(typed, groups) == uncorrected(Statement(:none_are, :left, :right))
+  expect read_answer("every C is an A", groups) == uncorrected(Statement(:all_are, :right, :left))
   expect read_answer("every C is a person", groups) fails :unknown_group("person")
   expect read_answer(each("no a C is A", "No, A are C"), groups) fails :not_a_statement
 }
 
-test "a supplied name may be typed in any of its spellings, but not in the singular" {
+test "a supplied name may be typed in any of its spellings, and a singular is only a slip" {
   groups = labeled("Émile’s friends", "B", "tall people")
   typed = each("all Émile's  FRIENDS are tall", "all E\u{301}mile’s friends is a tall person")
-  expect read_answer(typed, groups) == :conclusion(Statement(:all_are, :left, :right))
-  expect read_answer("every Émile's friend is tall", groups) fails :unknown_group("Émile's friend")
+  expect read_answer(typed, groups) == uncorrected(Statement(:all_are, :left, :right))
+  expect read_answer("every Émile's friend is tall", groups).corrections
+    == [Correction { typed: "Émile's friend", group: :left }]
+  expect read_answer("every mouse is C", labeled("mice", "B", "C")) fails :unknown_group("mouse")
+}
+
+test "a name that's spelled right is never taken for a slip" {
+  groups = each(labeled("cat", "cats", "bats"), labeled("of age", "off age", "ages"))
+  for conclusion in conclusions {
+    expect read_answer(groups.say(conclusion), groups) == uncorrected(conclusion)
+  }
+
+  expect read_answer(
+    groups.say(Statement(:all_are, :middle, :right)),
+    groups,
+  ) fails :not_the_outer_groups
+}
+
+test "a name that's one slip from two groups is handed back, even if only one would fit" {
+  groups = labeled("cats", "rats", "cows")
+  expect read_answer("all Bats are cows", groups) fails :near_several("Bats", [:left, :middle])
+  expect read_answer("all cats are cots", groups) fails :near_several("cots", [:left, :right])
+  expect read_answer(
+    "some of rage are rich",
+    labeled("of age", "cage", "rich"),
+  ) fails :near_several(_, [:left, :middle])
+}
+
+test "a correction quotes just the name, as it was typed" {
+  (typed, name): (Text, Text) = each(
+    ("So, some of AGR, are rich", "of AGR"),
+    ("some fo age are rich", "fo age"),
+    ("all of the Rihc are of age", "Rihc"),
+    ("all of rihc are of age", "rihc"),
+    ("every of age is a rich   preson.", "rich preson"),
+  )
+  expect read_answer(typed, labeled("of age", "B", "rich")).corrections.map(slip => slip.typed)
+    == [name]
+}
+
+test "a word of the wording isn't taken for a slip in a name" {
+  groups = labeled("pets", "B students", "hot dogs")
+  expect read_answer("some pets are not dogs", groups) fails :unknown_group("dogs")
+  expect read_answer("some pets are a students", groups) fails :unknown_group("students")
+  expect read_answer(
+    each("all pets are", "some pets are not"),
+    labeled("pets", "hot", "C"),
+  ) fails :not_a_statement
 }
 
 table Dressing | before: Str   | space: Str | after: Str {
@@ -206,9 +252,26 @@ fn clear_answers() -> List<Text> {
 
 const phrasebook = english.phrasebook(topic)
 
+const forgivable = Map.of_pairs([
+  (Group.left, misspellings("baker").union(misspellings("bakers"))),
+  (
+    Group.right,
+    misspellings("tall").union(misspellings("tall people")).union(misspellings("tall person")),
+  ),
+])
+
+// The text has to be in the phrasebook, once the slips that were reported have been put right.
 fn check_not_guessed(typed: Str) {
-  answer = read_answer(typed, topic) catch _ { return }
-  expect (typed, phrasebook.get(english.gist(typed))) == (typed, some(answer))
+  Reading { answer, corrections } = read_answer(typed, topic) catch _ { return }
+  var halves = english.gist(typed).split_text(" are ").map(half => Text(half))
+  for slip in corrections {
+    is_subject = answer is :conclusion(conclusion) and conclusion.subject == slip.group
+    edit half = halves[if is_subject { 0 } else { 1 }]
+    expect forgivable[slip.group].has(slip.typed) and " {half}".ends_with(" {slip.typed}")
+    half = "{half.trim_suffix(slip.typed)}{topic.term(slip.group).plural()}"
+  }
+
+  expect (typed, phrasebook.get(halves.join(" are "))) == (typed, some(answer))
 }
 
 test "after any one slip, an answer is read only if it's still clear" {
@@ -234,18 +297,16 @@ fn is_same_statement(sentence: supplied.Sentence, conclusion: Statement, groups:
 test "after any one slip, a text means the same as a statement and as an answer" {
   groups = labeled("bakers", "singers", "tall")
   for typed in clear_answers().flat_map(text => slips_of(text)) {
-    answer: Answer? = read_answer(typed, groups) catch _ { none }
+    answer: Reading? = read_answer(typed, groups) catch _ { none }
     sentence: supplied.Sentence? = supplied.read_first(typed) catch _ { none }
-    if answer is some(:conclusion(conclusion)) {
+    if answer is some(Reading { answer: :conclusion(conclusion), corrections: [] }) {
       if typed.contains(" a {groups.term(conclusion.subject).plural()}") {
         expect supplied.read_first(typed) fails :doubtful_a
-      } else if sentence is some(read) {
-        expect is_same_statement(read, conclusion, groups)
       } else {
-        // A comma is passed over inside a name that's known, but can't be put into a new one.
-        expect typed.contains("tall , people")
+        expect sentence is some(read) and is_same_statement(read, conclusion, groups)
       }
     } else if sentence is some(read) {
+      // This covers a name that an answer would have had corrected.
       expect not conclusions.any(conclusion => is_same_statement(read, conclusion, groups))
     }
   }

@@ -39,6 +39,7 @@ pub fn Scene.new(app: App) -> Scene {
   }
 
   var said: List<Paragraph> = [feedback.headline(verdict, topic)]
+  said.append(app.corrections.map(correction => feedback.on_correction(correction, topic)))
   if app.is_close_call() {
     said.push(feedback.on_close_call(app.emptiness, verdict.is_right()))
   }

@@ -1,4 +1,4 @@
-import ./english { Wording }
+import ./english { Wording, uncorrected }
 import ./logic { conclusions }
 import ./reading { read_answer }
 
@@ -166,6 +166,6 @@ test "any wording of any pair is read as it's meant, whatever its groups are cal
   }
 
   for conclusion in conclusions {
-    expect read_answer(topic.say(conclusion), topic) == :conclusion(conclusion)
+    expect read_answer(topic.say(conclusion), topic) == uncorrected(conclusion)
   }
 }

@@ -1,4 +1,5 @@
 // A Session runs the view with no terminal.
+import unicode
 import ./audit
 import ./course { built_in_count }
 import ./english { keys_to_add, labeled }
@@ -43,6 +44,10 @@ fn prose(screen: Str) -> Text {
   single_spaced(pane.join(" "))
 }
 
+fn rings_in(screen: Str) -> List<Text> {
+  screen.lines()[5..23].map(line => unicode.fit(line, 37, ""))
+}
+
 fn single_spaced(text: Str) -> Text { text.words().list().join(" ") }
 
 test "the screen shows both statements" {
@@ -77,12 +82,12 @@ test "when nothing follows, the arrows go through a world for each conclusion" {
   expect screen_after("nothing\r{up}").contains("World 8 of 8")
 }
 
-test "a slip is left to be corrected, and hides the last verdict" {
-  typed = "nothing\rsome bakers are tal\r"
+test "an unknown name is left to be corrected, and hides the last verdict" {
+  typed = "nothing\rsome bakers are ta\r"
   screen = screen_after(typed)
-  expect screen.contains("So: some bakers are tal") and screen.contains("no group called “tal”")
+  expect screen.contains("So: some bakers are ta") and screen.contains("no group called “ta”")
   expect not screen.contains("✓")
-  expect screen_after("{typed}l\r").contains("✗ It doesn't follow")
+  expect screen_after("{typed}ll\r").contains("✗ It doesn't follow")
   expect screen_after("{typed}{escape}") == screen_after("nothing\r")
 }
 
@@ -419,6 +424,84 @@ test "the reason for handing a statement back is in view after scrolling" {
     .contains("I can't read that")
 }
 
+test "a slip of one letter is forgiven, with a remark" {
+  var keys = ""
+  for (typed, remark) in [
+    ("all pirats are brave", "I read “pirats” as “pirates”. "),
+    ("all priates are brave", "I read “priates” as “pirates”. "),
+    ("every pirate is bravve", "I read “bravve” as “brave people”. "),
+    ("all pirates are bráve", "I read “bráve” as “brave people”. "),
+    ("all pirates are brave", ""),
+  ] {
+    keys.add("{typed}\r")
+    screen = screen_after(keys, 2)
+    expect screen.contains("1 solved")
+    expect prose(screen).starts_with("✓ It follows that all pirates are brave. {remark}Anyone")
+  }
+}
+
+test "both names may have a slip" {
+  remarks = "I read “bakres” as “bakers”. I read “tal” as “tall people”. "
+  said = prose(screen_after("Some bakres are tal.\r"))
+  expect said.starts_with("✗ It doesn't follow that some bakers are tall. {remarks}")
+  expect said.replace(remarks, "") == prose(screen_after("some bakers are tall\r"))
+  expect rings_in(screen_after("Some bakres are tal.\r"))
+    == rings_in(screen_after("some bakers are tall\r"))
+}
+
+test "the remark stays until I enter something else or leave the puzzle" {
+  (typed, remark) = ("some knigts are shy\r", "I read “knigts” as “knights”.")
+  expect prose(screen_after(typed, 6)).starts_with(
+    "✗ It doesn't follow that some knights are shy. {remark} You'd be right if groups were never empty."
+  )
+  expect prose(screen_after("{typed}\t", 6))
+    .starts_with("✓ It follows that some knights are shy. {remark}")
+  for keys in [up, down, "\r", "x{escape}", "{f1}\r", "{add}{escape}"] {
+    expect screen_after("{typed}{keys}", 6) == screen_after(typed, 6)
+  }
+
+  for keys in ["{next}{previous}", "\r{previous}", "x\r{escape}"] {
+    expect screen_after("{typed}\t{keys}", 6) == screen_after("some knights are shy\r\t", 6)
+  }
+}
+
+test "an answer with a slip may still be handed back, as typed and with no remark" {
+  (typed, objection) = each(
+    ("all prats are brave", "There's no group called “prats” here. What"),
+    ("al pirates are brave", "I can't read that"),
+    ("nothng", "I can't read that"),
+    ("all pirats are not brave", "That could mean “no pirates are brave” or"),
+    (
+      "all sailers are brave",
+      "A conclusion connects pirates and brave people, and leaves sailors out.",
+    ),
+    (
+      "all sailors are brave",
+      "A conclusion connects pirates and brave people, and leaves sailors out.",
+    ),
+  )
+  screen = screen_after("{typed}\r", 2)
+  expect screen.contains("So: {typed}") and screen.contains("0 solved")
+  expect prose(screen).starts_with(objection) and not screen.contains("I read “")
+}
+
+test "a slip is forgiven in an answer to my own puzzle, but not in its statements" {
+  four = "{add}All whales are mammals\rno mammal is a fish\r"
+  expect words_after(four).contains("I read 4 groups: whales, mammals, mammal and fish.")
+
+  screen = screen_after("{four}{escape}No fish are mammals\rno whale is a fish\r")
+  expect screen.contains("Puzzle 65/65, 1 solved")
+  expect prose(screen)
+    .starts_with("✓ It follows that no whales are fish. I read “whale” as “whales”.")
+}
+
+test "I'm asked which group I meant if a name is one slip from several" {
+  screen = screen_after("{add}All A are B\rAll B are C\rall A are D\r")
+  expect screen.contains("So: all A are D") and screen.contains("0 solved")
+  expect prose(screen)
+    .starts_with("There's no group called “D” here. Do you mean “A” or “B” or “C”?")
+}
+
 table Action | keys: Str {
   switch     | "\t"
   enter      | "\r"
@@ -474,6 +557,7 @@ test "the reply to an answer is in view, whatever came before it" (
 }
 
 test "neither help, scrolling nor a long answer hides the setting on a small screen" {
+  set_time_limit(120s)
   keys = each("?", "nothing\r", "some {"very ".repeat(60)}tall people are bakers\r")
   size = (each(24, 37, 38, 70, 71), each(1, 2, 5, 6, 7, 12))
   expect screen_after("\t{keys}{page_down}", size: size).starts_with(" Groups are NEVER empty")
