@@ -6,12 +6,14 @@ import ./course { BuiltInNumber, built_in_count }
 import ./english { Opening, Verb, Wording }
 import ./logic { Group }
 import ./view
+import ./wording { phrase }
 
 type Move =
   | conclude(Opening, Verb, is_reversed: Bool)
   | solve
   | say_nothing
   | mistype
+  | misspell(conclusion: u8, in_subject: Bool, in_predicate: Bool)
   | rub_out
   | enter
   | escape
@@ -36,6 +38,8 @@ data Lesson {
   // Whether the text that was handed back has since been deleted.
   is_rubbed_out: Bool = false,
   browsed: Size = 0,
+  // The misspelled names that the tutor should be remarking on.
+  slips: List<(Text, Group)> = [],
 }
 
 fn Lesson.total(self) -> Int { 64 + @added.size }
@@ -74,6 +78,19 @@ fn Lesson.play(edit self, move: Move) -> Text {
     }
     :say_nothing => @enter("nothing", :nothing)
     :mistype => @enter("nothin", none)
+    :misspell(pick, in_subject, in_predicate) => {
+      meant = conclusions[pick % conclusions.size]
+      var typed = List<Text>(), slips = List<(Text, Group)>()
+      for (group, has_slip) in [(meant.subject, in_subject), (meant.predicate, in_predicate)] {
+        name = "{topic.term(group).plural()}{if has_slip { "z" } else { "" }}"
+        typed.push(name)
+        if has_slip { slips.push((name, group)) }
+      }
+
+      keys = @enter(phrase(meant.form, typed[0], typed[1]), :conclusion(meant))
+      @slips = slips
+      keys
+    }
     :rub_out => {
       @is_rubbed_out = true
       "\x15"
@@ -119,6 +136,7 @@ fn Lesson.play(edit self, move: Move) -> Text {
 // Ctrl-U first rubs out anything that was handed back.
 fn Lesson.enter(edit self, text: Str, meant: Answer?) -> Text {
   (@is_unclear, @is_rubbed_out) = (meant is none, false)
+  @slips.clear()
   if meant is some(answer) {
     @history.push((@number, answer))
     @browsed = 0
@@ -129,6 +147,7 @@ fn Lesson.enter(edit self, text: Str, meant: Answer?) -> Text {
 
 fn Lesson.go_to(edit self, number: PuzzleNumber) {
   (@number, @is_unclear, @browsed) = (number, false, 0)
+  @slips.clear()
 }
 
 fn Lesson.check(self, frame: Frame) {
@@ -137,7 +156,7 @@ fn Lesson.check(self, frame: Frame) {
   if @is_unclear {
     audit.check_asks_again(frame, @given(@number))
   } else {
-    audit.check(frame, @given(@number), @latest(@number), @browsed)
+    audit.check(frame, @given(@number), @latest(@number), @browsed, @slips)
   }
 }
 
@@ -169,6 +188,12 @@ test "the whole course can be solved, and a switch judges all of it again" {
   for _ in 0..built_in_count { moves.extend([:solve, :enter]) }
   moves.extend([:switch, :switch])
   expect play_lesson(1, each(Emptiness.all), moves).solved_count() == built_in_count
+}
+
+test "every conclusion is judged as usual with a slip in each name, and all that's said is in view" {
+  set_time_limit(120s)
+  moves = List.filled_by(conclusions.size, pick => Move.misspell(u8(pick), true, true))
+  _ = play_lesson(each(1..=built_in_count), each(Emptiness.all), moves)
 }
 
 test "adding puzzles, and giving up, leave the other answers as they were" {

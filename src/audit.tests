@@ -20,15 +20,22 @@ pub fn is_right(answer: Answer, given: Given) -> Bool {
   }
 }
 
-// `browsed` is the position of the world that should be on show if nothing follows.
-pub fn check(frame: Frame, given: Given, answer: Answer?, browsed: Size = 0) {
+// `browsed` is the position of the world that should be on show if nothing follows, and `slips`
+// are the misspelled names that should be remarked on.
+pub fn check(
+  frame: Frame,
+  given: Given,
+  answer: Answer?,
+  browsed: Size = 0,
+  slips: [(Text, Group)] = [],
+) {
   shown = Screen(frame)
   expect shown.given == given
   check_shading(shown)
 
   var words = Words { rest: shown.words }
   if answer is some(entered) {
-    check_evidence(shown, edit words, entered, browsed)
+    check_evidence(shown, edit words, entered, browsed, slips)
   } else {
     check_marks(shown)
     check_question(shown, edit words)
@@ -49,7 +56,13 @@ pub fn check_asks_again(frame: Frame, given: Given) {
   expect shown.words.contains("Type one of these:")
 }
 
-fn check_evidence(shown: Screen, edit words: Words, answer: Answer, browsed: Size) {
+fn check_evidence(
+  shown: Screen,
+  edit words: Words,
+  answer: Answer,
+  browsed: Size,
+  slips: [(Text, Group)],
+) {
   valid = conclusions.filter(conclusion => is_right(:conclusion(conclusion), shown.given))
   conclusion = match answer {
     :conclusion(typed) => typed
@@ -58,6 +71,10 @@ fn check_evidence(shown: Screen, edit words: Words, answer: Answer, browsed: Siz
 
   for quoted in words.fill_in(headline(answer, valid.has(conclusion))) {
     expect shown.names.statement(quoted) == conclusion
+  }
+
+  for (typed, group) in slips {
+    expect shown.names.group(words.fill_in("I read “{typed}” as “*”.")[0]) == group
   }
 
   check_close_call(shown.given, edit words, answer)

@@ -1,6 +1,6 @@
-import ./english { uncorrected }
+import ./english { misspellings, uncorrected }
 import ./logic { conclusions }
-import ./reading { read_answer }
+import ./reading { Correction, Reading, read_answer }
 
 test "no pair of statements is repeated or left out" {
   expect pairs.size == built_in_count and Set.of(pairs).size == 8 * 8
@@ -25,6 +25,19 @@ test "each conclusion can be typed in each topic" {
   for topic in topics {
     for conclusion in conclusions {
       expect read_answer(topic.say(conclusion), topic) == uncorrected(conclusion)
+    }
+  }
+}
+
+test "each slip in a name is forgiven in each topic, and reported" {
+  set_time_limit(120s)
+  topic = each(topics)
+  (group, other): (Group, Group) = each((:left, :right), (:right, :left))
+  for typed in misspellings(topic.term(group).after_are()) {
+    is_singular = topic.term(group) == :noun(typed)  // That's an accepted spelling.
+    expect read_answer("no {typed} are {topic.term(other).plural()}", topic) == Reading {
+      answer: :conclusion(Statement(:none_are, group, other)),
+      corrections: if is_singular { [] } else { [Correction { typed, group }] },
     }
   }
 }
