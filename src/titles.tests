@@ -91,6 +91,15 @@ test "the key doesn't push the verdict off a short screen" {
   expect frame_after("{keys_to_add(premises, topic)}nothing\r", (80, 12)).text().contains("✓")
 }
 
+test "nor does it push the remarks on corrected names out of view" {
+  topic = labeled("x".repeat(38), "x".repeat(39), "x".repeat(40))
+  (one, other) = ("x".repeat(37), "x".repeat(41))
+  words = words_in(frame_after("{keys_to_add(premises, topic)}some {one} are not {other}\r"))
+  remarks =
+    "I read “{one}” as “{topic.left.plural()}”. I read “{other}” as “{topic.right.plural()}”."
+  expect words.contains("✗") and words.contains(squeezed("{remarks} (1) {topic.left.plural()}"))
+}
+
 test "the longest names are matched to their rings, even in wide letters" {
   letter = each("x", "é", "哲")
   check_matched([38, 39, 40][..].map(count => letter.repeat(count)))

@@ -156,12 +156,17 @@ fn body(app: App, columns: Size, rows: Size) {
         rings_canvas(app, scene.picture, titles, :fixed(width), height)
 
         // The key has to be in view with the rings, but on a short screen the reply comes first.
-        parts = if rows >= rings.min_rows {
-          [titles.key, scene.said]
+        // Nor may the key push a remark on a corrected name out of view.
+        var parts = scene.said.split_where(paragraph => paragraph == feedback.gap)
+        key_at = if rows < rings.min_rows {
+          parts.size
+        } else if app.corrections.is_empty() {
+          0
         } else {
-          [scene.said, titles.key]
+          1
         }
 
+        parts.insert(key_at, titles.key)
         said = parts.filter(part => not part.is_empty()).join([feedback.gap])
         ui.column(width: :fill, () => paragraphs(said))
       })
