@@ -48,6 +48,12 @@ pub type App {
   claim every method except [submit] { identical(@answers, old @answers) }
   claim every method except [switch_emptiness] { @emptiness == old @emptiness }
 
+  // Corrections last until something is entered or the puzzle is left, and never reach another.
+  claim every method except [submit, submit_statement, accept_statement, turn, open] {
+    @corrections == old @corrections
+  }
+  claim every method { @number == old @number or @corrections.is_empty() }
+
 pub fn App.new(
   number: PuzzleNumber,
   emptiness: Emptiness,
@@ -101,12 +107,20 @@ pub fn App.submit(edit self) {
   spec topic = (old self).puzzle().topic
   claim if typed.is_blank() { identical(@answers, old @answers) } else { @number == old @number }
   claim if not typed.is_blank() and read_answer(typed, topic) returns reading {
-    @answers.get(@number) == reading.answer and @problem is none and @draft.is_empty()
+    @answers.get(@number) == reading.answer
+      and @corrections == reading.corrections
+      and @problem is none
+      and @draft.is_empty()
   }
 
   claim if not typed.is_blank() and read_answer(typed, topic) fails problem {
-    identical(@answers, old @answers) and @problem == problem and @draft == typed
+    identical(@answers, old @answers)
+      and @problem == problem
+      and @draft == typed
+      and @corrections.is_empty()
   }
+
+  claim if typed.is_blank() and not (old self).is_solved() { @corrections == old @corrections }
 
   // Enter never leaves the tutor objecting to text that isn't there.
   claim if @problem is not none { not @draft.is_blank() }
@@ -171,6 +185,8 @@ pub fn App.submit_statement(edit self) {
       @puzzles.size == count and @has_handed_back(typed, earlier)
     }
   }
+
+  claim if @puzzles.size == count { @corrections == old @corrections }
 
   @is_help_open = false
   if @draft.is_blank() { return @clear_draft() }

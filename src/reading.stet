@@ -64,8 +64,29 @@ pub fn Clause.has_doubtful_a(self) -> Bool {
     or (@predicate.size > 1 and @predicate[0].trim_chars(",") == "A")
 }
 
+spec fn is_spelled_right(choices: [Text], group: Group, topic: Topic) -> Bool {
+  any name in choices { topic.term(group).is_called(plain(name)) }
+}
+
+spec fn is_one_slip_off(choices: [Text], group: Group, topic: Topic) -> Bool {
+  any name in choices { topic.term(group).is_nearly_called(plain(name)) }
+}
+
+spec fn is_reported(choices: [Text], group: Group, corrections: [Correction]) -> Bool {
+  any correction in corrections { correction.group == group and choices.has(correction.typed) }
+}
+
 pub fn read_answer(typed: Str, topic: Topic) -> Reading {
   claim if succeeds and result.answer is :conclusion(statement) { statement.links(:left, :right) }
+
+  // A name is reported as corrected exactly when it isn't a spelling of the group that's judged.
+  claim if succeeds and result.answer is :conclusion(statement) {
+    Clause.of(typed) is some(parts)
+      and is_reported(subject_names(parts.subject), statement.subject, result.corrections)
+        != is_spelled_right(subject_names(parts.subject), statement.subject, topic)
+      and is_reported([parts.predicate_name()], statement.predicate, result.corrections)
+        != is_spelled_right([parts.predicate_name()], statement.predicate, topic)
+  }
 
   words = words_of(typed)
   if ways_to_say_nothing.has(plain(words.join(" "))) and not is_reply(words) {
@@ -100,6 +121,24 @@ fn subject_names(words: [Text]) -> List<Text> {
 // `choices` are the ways to read one name. A slip is forgiven only if none of them is spelled
 // right, and just one group could be meant.
 fn group_meant(choices: [Text], topic: Topic, edit corrections: List<Correction>) -> Group {
+  claim if any group: Group { is_spelled_right(choices, group, topic) } {
+    succeeds and is_spelled_right(choices, result, topic)
+  } else if Group.all.count(group => is_one_slip_off(choices, group, topic)) == 1 {
+    succeeds and is_one_slip_off(choices, result, topic)
+  } else {
+    fails
+  }
+
+  claim if succeeds {
+    if is_spelled_right(choices, result, topic) {
+      corrections == old corrections
+    } else {
+      any typed in choices {
+        corrections == old corrections + [Correction { typed, group: result }]
+      }
+    }
+  }
+
   if group_called(choices, topic) is some(group) { return group }
 
   near = Group.all.filter_map(group => {

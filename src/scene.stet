@@ -19,6 +19,13 @@ pub fn Scene.new(app: App) -> Scene {
     else => false
   }
 
+  // No verdict comes without its remarks.
+  claim if app.verdict() is not none {
+    every correction in app.corrections {
+      result.said.has(feedback.on_correction(correction, app.puzzle().topic))
+    }
+  }
+
   topic = app.puzzle().topic
   if app.problem is some(problem) {
     return Scene { picture: :marks, said: feedback.on_problem(problem, topic) }
