@@ -46,6 +46,7 @@ fn main() {
   play("{program}", [
     ("some bakers are tall\r", "Bo: a baker, a singer, not tall"),
     ("\t", "Groups are NEVER empty"),
+    ("some bakres are tall\r", "I read “bakres” as “bakers”."),
   ])
 
   // No sheet has more puzzles than this one.
