@@ -50,6 +50,8 @@ Type a conclusion about the two outer groups, and press Enter:
 
 Everyday wordings work too, such as `not every baker is tall`. But `all bakers are not tall` has two meanings, so you're asked which.
 
+Each of an answer's two names may have one slip: a letter added, dropped or changed, or two neighbouring letters swapped. An accented letter is one letter, and digits, spaces, hyphens and apostrophes aren't letters. The verdict then comes with a remark, such as `I read “pirats” as “pirates”.`, which stays until you enter something else or leave the puzzle. If a name is one slip from two groups, you're asked which. All other words have to be spelled right, and so do the statements that you supply.
+
 | Key | What it does |
 |-|-|
 | Enter | Checks your answer, or moves on once it's right |
@@ -82,8 +84,8 @@ Names have these limits:
 - An "a" that opens a longer name is skipped only when it's a small letter and comes after the verb, as in "every whale is a mammal". Otherwise the statement is handed back, so use a hyphen: "A-students", and not "A students". "A" by itself is a name.
 - An opening "an" is skipped, and so is "the" before the verb. A second article, as in "all the A team", is handed back.
 - Two names are the same group when they differ only in the capitals A to Z, extra spaces, the kind of apostrophe, or a closing "people" or "person" after another word. A group is shown as it was first typed.
-- Singulars and plurals are never guessed. "Mammal" and "mammals" are two groups, "every whale is a mammal" is shown as "All whale are mammal", and a cast reads "Ada: in mammals, not in fish, in whales".
-- Names are only labels. The tutor doesn't know that "non-smokers" excludes "smokers".
+- Singulars and plurals are never guessed. "Mammal" and "mammals" are two groups, "every whale is a mammal" is shown as "All whale are mammal", and a cast reads "Ada: in mammals, not in fish, in whales". In an answer, "whale" for "whales" is just a dropped letter, and "mouse" for "mice" is handed back.
+- Names are only labels. The tutor doesn't know that "non-smokers" excludes "smokers", and in an answer it takes "atypical" for a slip in "typical".
 
 A long name is shortened on its ring, or replaced by a number with a key. Statements and explanations give it whole.
 
@@ -95,6 +97,8 @@ These hold for built-in and supplied puzzles, under both settings, and for world
 - Every cast makes both statements true and the conclusion false. If groups are never empty, it has someone in each group.
 - "Nothing" is judged right exactly when no conclusion about the outer groups follows. Otherwise the one that's offered does follow.
 - Entering an answer stores just what was read from your text, and only for the current puzzle. Text that can't be read is kept for you to correct, and changes no answer. Nor does turning to another puzzle or switching the setting. After Enter, the tutor never objects to an empty line. Any conclusion that's read connects the outer groups, but that it's the one you meant is only tested.
+- A name that's spelled right is never corrected. Any other name is taken for a group exactly when it's one slip from that group and from no other. Finding the names in your text, and telling what's a right spelling and what's one slip, are only tested.
+- Each corrected name is recorded with your answer, and its remark is among the words that are chosen for the verdict. The verdict doesn't depend on those corrections. Switching the setting or browsing the worlds keeps them, and they're never carried to another puzzle. The remark's wording, and that it's in view, are only tested.
 - The verdict is the one for the current puzzle, its latest answer and the current setting. Answering or turning to another puzzle never changes the setting. The cast or the proof that's chosen for the rings bears that verdict out.
 - Once two statements have been read, the puzzle that's made of them has the same forms, with the same groups in the same places, and one ring for each group. They're refused for having the wrong groups exactly when there aren't three, with one in both. Reading the words, telling which names are the same group, and refusing names that an answer would mix up are only tested.
 - A statement that's typed in is kept as it was read, or else stays to be corrected and adds nothing. A finished pair is added after the last puzzle, and opened with no answer. Adding a puzzle, or giving up, changes no other puzzle, no answer and not the setting.
@@ -105,10 +109,11 @@ These hold for built-in and supplied puzzles, under both settings, and for world
 ## What's only tested
 
 - **The screen.** Every answer to every built-in puzzle is drawn under both settings, with the rings beside the words at 80 by 24 and below them at 38 by 50. So is every answer to a typed-in puzzle of each shape, at 80 by 24. The tests read the statements, the setting, the rings and the words back from the frame, and compare them with a separate search of all 256 ways to fill the regions. The shading and marks have to describe exactly the allowed worlds, the reasons in a legend or a proof have to come from the statements or the setting and be enough, and all that's said of a cast has to be true. Other sizes are sampled.
-- **Your words.** Generated wordings have to be read as they're meant. When words are added, dropped, changed or swapped, the result has to be refused unless it's still in a phrasebook of clear answers. Arbitrary text is only tested not to cause a crash.
-- **Your names.** Generated pairs, with awkward names, have to be read as they're meant, and a text with a slip has to mean the same as a statement and as an answer. With four sets of awkward names, every shape gets the built-in puzzle's verdicts. At 80 by 24, generated long names have to be matched to their rings.
+- **Your words.** Generated wordings have to be read as they're meant. When words are added, dropped, changed or swapped, the result has to be refused unless it's still in a phrasebook of clear answers, once the slips that were reported are put right. Arbitrary text is only tested not to cause a crash.
+- **Your slips.** What counts as one slip is compared with a separate list of all possible slips, for every text of up to four characters from a small alphabet. Every conclusion to every built-in puzzle is entered with a slip in each name, under both settings, and its screen and score are checked as above at 80 by 24. Long names have an example, and the widest can need PgDn to reach a remark.
+- **Your names.** Generated pairs, with awkward names, have to be read as they're meant, and a garbled text has to mean the same as a statement and as an answer, except that a statement's names are never corrected and its doubtful "a" is handed back. With four sets of awkward names, every shape gets the built-in puzzle's verdicts. At 80 by 24, generated long names have to be matched to their rings.
 - **Worksheets.** Generated sheets have to give all of their puzzles in order, or just their bad lines. The built program is run on the largest.
-- **The lesson.** Generated runs of keys, which also add puzzles and give them up, are compared with a plain record of the answers, for the screen and the score.
+- **The lesson.** Generated runs of keys, which also misspell names, add puzzles and give them up, are compared with a plain record of the answers, for the screen and the score.
 - That the valid syllogisms are the textbooks' 15, or 24 if groups are never empty.
 - That the setting stays visible, on generated sizes and keys, and that the reply to an answer comes into view on a small screen. Help, scrolling, the least usable size, the options and the order of the puzzles have examples.
 
