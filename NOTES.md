@@ -30,7 +30,7 @@
 - What can't be read stays in the input to be corrected, and doesn't change the score. The tutor's objection stays up while I retype, and hides the last verdict until I enter an answer or an empty line, press Esc or leave the puzzle.
 - A slip may be in any accepted way of writing a name, including a closing "people" or "person". Adding or dropping a whole word is never a slip, even if the word has one letter.
 - An opening article, or a "not" after the verb, is never taken for a misspelled part of a name. So "are not dogs" isn't read as "are hot dogs".
-- The remark on a corrected name quotes it with the capitals that I typed. Entering any text ends the remark, even text that's handed back. Esc, the help and an empty line that doesn't move on all keep it.
+- The remark on a corrected name quotes it with the capitals and inner commas that I typed. Entering any text ends the remark, even text that's handed back. Esc, the help and an empty line that doesn't move on all keep it.
 - A mistaken "nothing" is shown the strongest conclusion that follows, with its proof. No cast could refute it.
 - A puzzle counts as solved while its latest answer is right under the current setting, however many tries that took.
 - When the other setting would reverse a verdict, the tutor says so.

@@ -170,12 +170,17 @@ test "a name that's one slip from two groups is handed back, even if only one wo
   ) fails :near_several(_, [:left, :middle])
 }
 
+test "a slip is forgiven even if it makes another word" {
+  expect heard(each("some bakers are all", "some bakers are all, people")) == "some bakers are tall"
+}
+
 test "a correction quotes just the name, as it was typed" {
   (typed, name): (Text, Text) = each(
     ("So, some of AGR, are rich", "of AGR"),
     ("some fo age are rich", "fo age"),
     ("all of the Rihc are of age", "Rihc"),
     ("all of rihc are of age", "rihc"),
+    ("all ich, people are of age", "ich, people"),
     ("every of age is a rich   preson.", "rich preson"),
   )
   expect read_answer(typed, labeled("of age", "B", "rich")).corrections.map(slip => slip.typed)
@@ -267,8 +272,9 @@ fn check_not_guessed(typed: Str) {
   for slip in corrections {
     is_subject = answer is :conclusion(conclusion) and conclusion.subject == slip.group
     edit half = halves[if is_subject { 0 } else { 1 }]
-    expect forgivable[slip.group].has(slip.typed) and " {half}".ends_with(" {slip.typed}")
-    half = "{half.trim_suffix(slip.typed)}{topic.term(slip.group).plural()}"
+    name = slip.typed.replace(",", "")
+    expect forgivable[slip.group].has(name) and " {half}".ends_with(" {name}")
+    half = "{half.trim_suffix(name)}{topic.term(slip.group).plural()}"
   }
 
   expect (typed, phrasebook.get(halves.join(" are "))) == (typed, some(answer))
