@@ -91,20 +91,39 @@ A long name is shortened on its ring, or replaced by a number with a key. Statem
 
 ## What's proved
 
-These hold for built-in and supplied puzzles, under both settings, and for worlds with any number of people. src/meaning.stet defines what "true" and "follows" mean. The proofs cover what the tutor decides, and stop short of the keys and the screen. So it's only tested that each key does its job, and that the statements, the setting, the ✓ or ✗ and the score are shown correctly.
+These rules hold for built-in and supplied puzzles, under both settings, and for worlds with any number of people. A world is allowed if it fits both statements and the setting. src/meaning.stet defines what "true" and "follows" mean.
 
-- A conclusion is judged right exactly when it's true in every world that the statements and the setting allow.
+The proofs leave out two jobs, which are only tested:
+
+- **Reading your words:** that clear text is accepted and read as you meant it, which names are the same group or could be mixed up, and what counts as a right spelling or as one slip.
+- **The keys and the screen:** that each key does its job, and that everything is worded correctly, drawn in the right place and in view.
+
+**Verdicts**
+
+- A conclusion is judged right exactly when it's true in every allowed world.
 - Every cast makes both statements true and the conclusion false. If groups are never empty, it has someone in each group.
 - "Nothing" is judged right exactly when no conclusion about the outer groups follows. Otherwise the one that's offered does follow.
-- Entering an answer stores just what was read from your text, and only for the current puzzle. Text that can't be read is kept for you to correct, and changes no answer. Nor does turning to another puzzle or switching the setting. After Enter, the tutor never objects to an empty line. Any conclusion that's read connects the outer groups, but that it's the one you meant is only tested.
-- A name that's spelled right is never corrected. Any other name is taken for a group exactly when it's one slip from that group and from no other. Finding the names in your text, and telling what's a right spelling and what's one slip, are only tested.
-- Each corrected name is recorded with your answer, and its remark is among the words that are chosen for the verdict. The verdict doesn't depend on those corrections. Switching the setting or browsing the worlds keeps them, and they're never carried to another puzzle. The remark's wording, and that it's in view, are only tested.
-- The verdict is the one for the current puzzle, its latest answer and the current setting. Answering or turning to another puzzle never changes the setting. The cast or the proof that's chosen for the rings bears that verdict out.
-- Once two statements have been read, the puzzle that's made of them has the same forms, with the same groups in the same places, and one ring for each group. They're refused for having the wrong groups exactly when there aren't three, with one in both. Reading the words, telling which names are the same group, and refusing names that an answer would mix up are only tested.
-- A statement that's typed in is kept as it was read, or else stays to be corrected and adds nothing. A finished pair is added after the last puzzle, and opened with no answer. Adding a puzzle, or giving up, changes no other puzzle, no answer and not the setting.
-- In every allowed world, a region that's chosen for shading is empty, and each mark has someone in at least one of its regions. Whenever the screen asks for shading or marks, it's with the current statements and setting. That none is left out, and that they're drawn in the right places, is only tested.
-- What a proof picks out in the rings has to be so, and is enough by itself for the conclusion.
-- The reasons that are found for the shade in some regions are among the two statements, and are enough to keep everyone out of it. Asking about the right regions, and putting the reasons into words, is only tested.
+- The verdict is for the current puzzle, its latest answer and the current setting, and the cast or proof that comes with it bears it out. The score, and the hint that the other setting would reverse a verdict, are only tested.
+
+**Rings**
+
+- In every allowed world, a shaded region is empty, and each mark has someone in at least one of its regions. Both come from the current statements and setting. That no shading or mark is missing is only tested.
+- What a proof picks out in the rings is true in every allowed world, and is enough by itself for the conclusion.
+- The statements that a proof gives as reasons for shading are the puzzle's own, and are enough to empty the shaded regions in question. That it explains the right regions is only tested.
+
+**Answers and slips**
+
+- An answer is stored just as it was read, and only for the current puzzle. A conclusion is accepted only if it connects the outer groups.
+- Text that can't be read stays for you to correct, and changes no answer. Entering an empty answer never leaves an objection up.
+- Turning to another puzzle or switching the setting changes no answer. Answering or turning never changes the setting.
+- Once a name has been found in your answer, it's never corrected if it's spelled right. Otherwise it's taken for a group exactly when it's one slip from that group and from no other.
+- When you enter an answer, its verdict comes with a remark for each corrected name, and is the same as if you'd spelled those names right. Switching the setting or browsing the worlds keeps the remarks. They end when you leave the puzzle or enter another answer, even one that's handed back, so the verdict can later be shown without them.
+
+**Your own puzzles**
+
+- A puzzle says what its two statements were read as saying, with the same groups in the same places, and one ring for each group. A pair is refused for having the wrong groups exactly when it doesn't have three, with just one in both statements.
+- A statement that you type is kept as it was read, or else stays to be corrected and adds nothing. A pair that's accepted is added after the last puzzle, and opened with no answer.
+- Adding a puzzle, or giving up, leaves the other puzzles, your answers and the setting as they were.
 
 ## What's only tested
 
