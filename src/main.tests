@@ -106,6 +106,13 @@ test "a sheet with an opening A in a name is refused, advising a hyphen" {
   expect printed_errors().contains("hyphen") and Stdout.out.is_empty()
 }
 
+test "a sheet that says none but is refused" {
+  Stdin.after(1s, "\x11")
+  expect run_with_sheet("Some voters are not adults. NONE BUT members are voters.") == 1
+  expect printed_errors().starts_with("rings: line 1: Second statement: ")
+  expect printed_errors().contains("“but”") and Stdout.out.is_empty()
+}
+
 test "a sheet with no puzzles is refused" {
   expect run_with_sheet("# Week 3\n") == 1 and Stdout.out.is_empty()
   expect printed_errors().contains("sheet.txt: there are no puzzles")

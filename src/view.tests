@@ -502,6 +502,29 @@ test "I'm asked which group I meant if a name is one slip from several" {
     .starts_with("There's no group called “D” here. Do you mean “A” or “B” or “C”?")
 }
 
+test "a statement such as none but members are voters is handed back, quoting the doubtful words" {
+  (typed, opening) = each(
+    ("None but members are voters", "but"),
+    ("All except members are guests", "except"),
+    ("None save members are voters", "save"),
+    ("None other than members are voters", "other than"),
+    ("All and only members are voters", "and"),
+    ("No one but members is a voter", "one"),
+    ("No one is perfect", "one"),
+    ("All men are but mortals", "but"),
+  )
+  screen = words_after("nothing\r{add}{typed}\r")
+  expect screen.contains("First: {typed} ─") and screen.contains("“{opening}”")
+  expect screen.contains("a plain all, no or some statement")
+  expect screen_after("nothing\r{add}{typed}\r{escape}{escape}") == screen_after("nothing\r")
+}
+
+test "those words are allowed later in a name, and in a longer word" {
+  keys = "{add}All butlers are poor but honest\rNo one-eyed cats are poor but honest\r"
+  expect screen_after(keys).contains("Puzzle 65/65, 0 solved")
+  expect screen_after("{keys}no butlers are one-eyed cats\r").contains("✓")
+}
+
 table Action | keys: Str {
   switch     | "\t"
   enter      | "\r"
