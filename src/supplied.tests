@@ -1,4 +1,5 @@
-import ./english { Wording, uncorrected }
+import ./english { Opening, Verb, Wording, uncorrected }
+import ./feedback { reason_for }
 import ./logic { conclusions }
 import ./reading { read_answer }
 
@@ -167,5 +168,55 @@ test "any wording of any pair is read as it's meant, whatever its groups are cal
 
   for conclusion in conclusions {
     expect read_answer(topic.say(conclusion), topic) == uncorrected(conclusion)
+  }
+}
+
+// A qualifier can belong to the quantifier or the verb before it. The others only look as if they
+// might.
+table Phrase | text: Str      | is_qualifier: Bool {
+  but        | "but"          | true
+  excepting  | "except"       | true
+  saving     | "save"         | true
+  joining    | "and"          | true
+  one        | "one"          | true
+  other_than | "other than"   | true
+  members    | "members"      | false
+  butlers    | "butlers"      | false
+  exceptions | "exceptions"   | false
+  savers     | "savers"       | false
+  band       | "band"         | false
+  one_eyed   | "one-eyed"     | false
+  ones       | "one's"        | false
+  other      | "other"        | false
+  thanes     | "other thanes" | false
+}
+
+type Phrases = List<Phrase> where 1 <= it.size <= 3
+
+test "either name, in any wording, is kept whole unless its opening could qualify the statement" (
+  phrases: Phrases,
+  opening: Opening,
+  verb: Verb,
+  is_shouted: Bool,
+) {
+  written = phrases.map(phrase => phrase.text).join(" ")
+  name = if is_shouted { written.upper_ascii() } else { written }
+  for typed in [
+    "{opening.words} {name} {verb.words} voters",
+    "{opening.words} voters {verb.words} {name}",
+    "{opening.words} voters {verb.words} a {name}",
+  ] {
+    sentence = read_sentence(typed) catch fault {
+      if phrases[0].is_qualifier {
+        expect reason_for(fault).contains("“{phrases[0].text}”")
+      } else {
+        expect opening.amount is :all_of and verb.is_negative and fault is :ambiguous(_, _)
+      }
+
+      continue
+    }
+
+    expect not phrases[0].is_qualifier
+    expect sentence.subject.text == name or sentence.predicate.text == name
   }
 }
