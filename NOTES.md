@@ -18,6 +18,7 @@
 9. Adding a puzzle, or giving up, never changes my other answers or the setting.
 10. An answer with a forgiven slip gets the same verdict, rings, cast and score as it does when it's spelled right.
 11. I'm always told when I was judged on a corrected name.
+12. A word that README.md's limits call doubtful gets my text handed back, as I typed it and with the reason. It adds no puzzle, and changes no answer or score.
 
 ## Other rules
 - Groups may be empty at the start.

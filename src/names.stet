@@ -5,6 +5,7 @@ pub const max_length = 40
 pub const articles = ["a", "an", "the"]
 
 const reserved_words = ["all", "every", "some", "no", "none", "not", "is", "are"]
+const qualifiers = ["but", "except", "save", "and", "one", "other than"]
 const closing_words = ["people", "person"]
 const other_apostrophes = ["’", "‘", "ʼ"]
 
@@ -14,6 +15,8 @@ pub type Flaw =
   | reserved_word(Text)
   // An answer would skip the article, and so couldn't name the group.
   | opens_with_article
+  // As in "none but members", these words could belong to the statement and change its meaning.
+  | opens_with_qualifier(Text)
 
 // Two names are the same group exactly when they have the same key.
 pub type Name { pub readonly text: Text, pub readonly key: Text }
@@ -44,6 +47,8 @@ pub fn Name.spellings_near(self, typed: Str) -> List<Text> {
 
 fn flaw_in(text: Str) -> Flaw? {
   plain = folded(text)
+  if qualifier_opening(plain) is some(opening) { return :opens_with_qualifier(opening) }
+
   words = plain.words().list()
   if words.first_where(word => reserved_words.has(word)) is some(word) {
     return :reserved_word(word)
@@ -59,6 +64,12 @@ fn flaw_in(text: Str) -> Flaw? {
   }
 
   none
+}
+
+fn qualifier_opening(plain: Str) -> Str? {
+  qualifiers.first_where(qualifier => {
+    plain.strip_prefix(qualifier) is some(rest) and rest.get(0) is none | some(' ' | ',')
+  })
 }
 
 fn is_allowed(char: Char) -> Bool {

@@ -92,6 +92,7 @@ test "a statement is refused if either name is" {
     ("St. Bernards", :bad_character('.')),
     ("cats not dogs", :reserved_word("not")),
     ("the A team", :opens_with_article),
+    ("but, some cats", :opens_with_qualifier("but")),
   )
   expect read_first(each("all {name} are B", "all B are {name}")) fails Fault.bad_name(flaw)
 }
