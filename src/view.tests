@@ -525,6 +525,24 @@ test "those words are allowed later in a name, and in a longer word" {
   expect screen_after("{keys}no butlers are one-eyed cats\r").contains("✓")
 }
 
+const a_students = "{add}All A-students are keen\rSome students are A-students\r"
+
+test "an answer that could lose its A is handed back, advising a hyphen" {
+  typed = each("all A students are keen", "some A students are keen", "some keen are a students")
+  screen = screen_after("{a_students}{typed}\r")
+  expect screen.contains("So: {typed}") and screen.contains("0 solved")
+  expect prose(screen).contains("Use a hyphen, as in “A-students”, or leave it out.")
+
+  solved = "{a_students}some students are keen\r"
+  expect screen_after(solved).contains("✓")
+  expect screen_after("{solved}{typed}\r{escape}") == screen_after(solved)
+}
+
+test "the lesson's other puzzles still skip an answer's a" {
+  expect screen_after("{a_students}{add}All A are B\rAll B are C\revery A is a C\r").contains("✓")
+  expect screen_after("{a_students}{next}{next}\tSOME BRAVE PERSON IS A PIRATE\r").contains("✓")
+}
+
 table Action | keys: Str {
   switch     | "\t"
   enter      | "\r"
