@@ -1,5 +1,6 @@
 import ./course { Puzzle, BuiltInNumber }
 import ./english { Wording, labeled, misspellings, uncorrected }
+import ./feedback
 import ./logic { conclusions }
 import ./supplied
 
@@ -222,6 +223,48 @@ test "any wording is read as it's meant, in any puzzle" (
     typed = "{dressing.before}{meant.text(groups).replace(" ", dressing.space)}{dressing.after}"
     check_reading(if is_shouted { typed.upper_ascii() } else { typed }, meant, groups)
   }
+}
+
+fn objection_to(typed: Str, groups: Topic) -> Text? {
+  _ = read_answer(typed, groups) catch problem {
+    return feedback.on_problem(problem, groups)[0].text
+  }
+
+  none
+}
+
+test "leaving out the hyphen after an A never gets an answer judged as about another group" (
+  wording: Wording,
+  hyphenated: Group,
+  is_shouted: Bool,
+) {
+  // Without its A, the name is a group's. With it, it's one slip from another's.
+  var labels: List<Text> = ["students", "B students"]
+  labels.insert(Int(hyphenated), each("A-students", "a-students"))
+  groups = labeled(labels[0], labels[1], labels[2])
+
+  spaced = wording.text(groups).replace("-", " ")
+  typed = if is_shouted { spaced.upper_ascii() } else { spaced }
+  if spaced.lower_ascii().contains(" a ") {
+    expect objection_to(typed, groups) is some(reason) and reason.contains("Use a hyphen")
+  } else {
+    check_reading(typed, wording, groups)
+  }
+
+  with_hyphen = Wording { ..wording, has_article: false }
+  check_reading(with_hyphen.text(groups), with_hyphen, groups)
+}
+
+test "beside a name that begins with A-, an a that opens no name is still read" {
+  groups = labeled(each("A", "grade A eggs", "of a kind", "of A levels"), "A-students", "rare")
+  for conclusion in conclusions {
+    expect read_answer(groups.say(conclusion), groups) == uncorrected(conclusion)
+  }
+
+  expect read_answer(
+    "some of a knd are rare",
+    labeled("of a kind", "A-students", "rare"),
+  ).corrections == [Correction { typed: "of a knd", group: :left }]
 }
 
 // The reader's own words, and some that it mustn't skip.
