@@ -4,7 +4,6 @@
 - **What if a name is one slip from two groups?** It's handed back, naming them, even if one is the middle group. The ticket would have it count as both, but rule 6 forbids a guess. A name that's spelled right is always its own group, however close another is.
 - **Is a slip forgiven when it makes another word?** Yes, with the remark, since the tutor knows no grammar. So "atypical" is read as "typical", and "some bakers are all" as "some bakers are tall".
 - **Does Ctrl-O leave the puzzle?** Only once the new one opens. After giving up with Esc, the remark on a corrected name is still there.
-- **Should an answer's opening "A" be handed back too?** The ticket only changes supplied statements, so in an answer "all A students…" is still about "students".
 
 ## Rules that must always hold
 1. I'm told that my conclusion follows only if it's true in every world that the statements allow, and whenever it is, I'm told so.
@@ -44,6 +43,7 @@
 - The first statement's outer group gets the left ring, and the second's gets the right.
 - A supplied name's length is counted without its article or extra spaces. An accent is the same whether it's part of its letter or a character of its own.
 - In a supplied statement, an "a" that opens a longer name is skipped only if it's a small letter after the verb. Otherwise the statement is handed back, advising a hyphen, even after "no".
+- On a puzzle with a name beginning "A-", an answer's "a" is doubtful after "no", "of" or another article too, as in "all of the A students". It isn't if the "of" is part of a group's name, as in "of a kind".
 - A missing space makes another name, so "black birds" and "blackbirds" are two groups. Words are parted only by spaces, so "all-rounders" and "people who don't smoke" are names.
 - Two things are handed back because no answer could name the group without a guess: a name that still opens with an article once one is skipped, as in "all the A team", and a pair with names such as "age" and "of age".
 - A name that's too long for its ring is cut to some words that tell it from the other two. If none do, the ring gets a number, and a key gives the name whole.

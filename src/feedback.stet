@@ -24,6 +24,9 @@ const forms: List<Paragraph> = [
 
 const leave_out_the = "A “the” after the verb could mean the whole group. Say it without one."
 
+const use_a_hyphen =
+  "An opening “a” could be part of a name. Use a hyphen, as in “A-students”, or leave it out."
+
 pub fn question(topic: Topic) -> List<Paragraph> {
   asking = Paragraph("What follows about {outer_groups(topic)}? Type one of these:")
   [asking] + forms + [Paragraph("  nothing")]
@@ -42,6 +45,7 @@ pub fn on_problem(problem: Problem, topic: Topic) -> List<Paragraph> {
     :ambiguous(subject, predicate) =>
       which_meaning(topic.term(subject).plural(), topic.term(predicate).after_are())
     :the_after_the_verb => leave_out_the
+    :doubtful_a => use_a_hyphen
   }
 
   [Paragraph(message, :caution), gap] + question(topic)
@@ -71,8 +75,7 @@ pub fn reason_for(fault: Fault) -> Text {
   match fault {
     :not_a_statement => "I can't read that as a statement with all, some or no."
     :bad_name(flaw) => on_flaw(flaw)
-    :doubtful_a =>
-      "An opening “a” could be part of a name. Use a hyphen, as in “A-students”, or leave it out."
+    :doubtful_a => use_a_hyphen
     :one_group(name) => "A statement needs two groups, but both of these are {name.text}."
     :the_after_the_verb => leave_out_the
     :ambiguous(subject, predicate) => which_meaning(subject.text, predicate.text)

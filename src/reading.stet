@@ -16,6 +16,8 @@ pub type Problem =
   | ambiguous(subject: Group, predicate: Group)
   // "All bakers are the tall people" can mean that the two groups are the same.
   | the_after_the_verb
+  // The "A" of "A students" could be an article, or belong to a name such as "A-students".
+  | doubtful_a
 
 // A name, as it was typed, that was taken for this group's in spite of a slip.
 pub data Correction { typed: Text, group: Group }
@@ -59,8 +61,7 @@ pub fn Clause.has_the_after_the_verb(self) -> Bool { opens_with(@predicate, ["th
 
 // As in "all A students are keen". Only a small "a" after the verb is plainly an article.
 pub fn Clause.has_doubtful_a(self) -> Bool {
-  subject = without_leading(@subject, ["of"])
-  (subject.size > 1 and opens_with(subject, ["a"]))
+  has_opening_a(without_leading(@subject, ["of"]))
     or (@predicate.size > 1 and @predicate[0].trim_chars(",") == "A")
 }
 
@@ -94,6 +95,7 @@ pub fn read_answer(typed: Str, topic: Topic) -> Reading {
   }
 
   clause = Clause.of(typed) else fail Problem.not_a_statement
+  if could_lose_a(clause, topic) { fail Problem.doubtful_a }
   if clause.could_be_reply { fail Problem.not_a_statement }
 
   var corrections = List<Correction>()
@@ -106,6 +108,31 @@ pub fn read_answer(typed: Str, topic: Topic) -> Reading {
   if clause.has_the_after_the_verb() { fail Problem.the_after_the_verb }
   form = clause.form else fail Problem.ambiguous(subject, predicate)
   Reading { answer: :conclusion(Statement(form, subject, predicate)), corrections }
+}
+
+// Beside a name such as "A-students", no "a" that opens a longer name is plainly an article.
+fn could_lose_a(clause: Clause, topic: Topic) -> Bool {
+  if not Group.all.any(group => plain(topic.term(group).plural()).starts_with("a-")) {
+    return false
+  }
+
+  subject = if is_read_whole(clause.subject, topic) {
+    clause.subject[..]
+  } else {
+    without_leading(clause.subject, ["of"])
+  }
+
+  [subject, clause.predicate[..]].any(words => {
+    has_opening_a(words) or has_opening_a(without_leading(words, names.articles))
+  })
+}
+
+// Whether all of a subject's words are taken for its name, as in "some of a kind are rare" if
+// there's a group called "of a kind".
+fn is_read_whole(subject: [Text], topic: Topic) -> Bool {
+  whole = plain(subject.join(" "))
+  if subject_group(subject, topic) is some(group) { return topic.term(group).is_called(whole) }
+  Group.all.any(group => topic.term(group).is_nearly_called(whole))
 }
 
 // This forgives no slip.
@@ -234,6 +261,8 @@ fn name_in(words: [Text]) -> Text {
   kept = if is_just_a { words } else { without_leading(words, names.articles) }
   kept.join(" ").trim_chars(",")
 }
+
+fn has_opening_a(words: [Text]) -> Bool { words.size > 1 and opens_with(words, ["a"]) }
 
 fn opens_with(words: [Text], choices: [Str]) -> Bool {
   words.first() is some(word) and choices.has(plain(word))
