@@ -64,12 +64,12 @@ fn printed_errors() -> Text {
   Stderr.write.calls.flat_map(call => call.args.bytes).utf8_lossy()
 }
 
-// What's on the screen just before Ctrl-Q, when these keys are typed at the sheet's second puzzle.
-fn screen_after(keys: Str) -> Text {
+// What's on the screen just before Ctrl-Q, when these keys are typed at one of a sheet's puzzles.
+fn screen_after(keys: Str, contents: Str = week_3, puzzle: Int = 2) -> Text {
   run_as_written()
   Stdin.after(1s, keys)
   Stdin.after(2s, "\x11")
-  expect run_with_sheet(week_3, 2) == 0 and Fs.files["sheet.txt"] == week_3.bytes
+  expect run_with_sheet(contents, puzzle) == 0 and Fs.files["sheet.txt"] == contents.bytes
 
   var screen = tui.Pane.new(80, 24, 0)
   (drawn, _) = Stdout.out.cut_bytes("\x1b[?1049l")  // That puts the shell's screen back.
@@ -86,6 +86,21 @@ test "a sheet's puzzles take the place of the 64" {
     ("{both}\x0fall A are B\rall B are C\r", "Puzzle 3/3, 2 solved"),
   )
   expect screen_after(keys).contains(expected)
+}
+
+test "a pasted hyphen counts as the keyboard's, in a sheet, a statement or an answer" {
+  happy = "✓ It follows that all non-smokers are"
+  two_groups = "\x0fAll runners are non\u{2011}smokers\rSome non-smokers are runners\r"
+  opened = "{two_groups}\x1b[27uAll non-smokers are fit\r"  // Esc clears the line.
+  (keys, expected): (Text, Text) = each(
+    ("all non-smokers are happy\r", happy),
+    ("all non\u{2010}smokers are happy\r", happy),
+    (two_groups, "I read 2 groups: runners and non-smokers."),
+    (opened, "Puzzle 2/2, 0 solved"),
+    ("{opened}all runners are fit\r", "Puzzle 2/2, 1 solved"),
+  )
+  screen = screen_after(keys, "All non\u{2011}smokers are fit. All fit people are happy.", 1)
+  expect screen.contains(expected) and not screen.contains("I read “")
 }
 
 test "a puzzle that isn't on the sheet is refused" {

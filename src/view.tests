@@ -543,6 +543,30 @@ test "the lesson's other puzzles still skip an answer's a" {
   expect screen_after("{a_students}{next}{next}\tSOME BRAVE PERSON IS A PIRATE\r").contains("✓")
 }
 
+test "a pasted ligature counts as its letters, and isn't a slip" {
+  var keys = ""
+  for (typed, reply) in [
+    (
+      "{add}All whales are mammals\rNo \u{fb01}sh are mammals\rno whales are fish\r",
+      "no whales are fish.",
+    ),
+    (
+      "{add}All trout are \u{fb01}sh\rNo fish are mammals\rno trout are mammals\r",
+      "no trout are mammals.",
+    ),
+    (
+      "{add}All officers are brave\rAll brave people are calm\rall o\u{fb03}cers are calm\r",
+      "all officers are calm.",
+    ),
+    ("all o\u{fb01}cers are calm\r", "all officers are calm. I read “oficers” as “officers”."),
+  ] {
+    keys.add(typed)
+    expect prose(screen_after(keys)).starts_with("✓ It follows that {reply} Anyone")
+  }
+
+  expect screen_after(keys).contains("3 solved")
+}
+
 table Action | keys: Str {
   switch     | "\t"
   enter      | "\r"
