@@ -18,6 +18,7 @@
 10. An answer with a forgiven slip gets the same verdict, rings, cast and score as it does when it's spelled right.
 11. I'm always told when I was judged on a corrected name.
 12. A word that README.md's limits call doubtful gets my text handed back, as I typed it and with the reason. It adds no puzzle, and changes no answer or score.
+13. Text with the hyphens U+2010 and U+2011, or the ligatures U+FB00 to U+FB06, gets the same groups, refusals, verdicts and score as it does when typed plainly.
 
 ## Other rules
 - Groups may be empty at the start.

@@ -86,6 +86,7 @@ Names have these limits:
 - If any of a puzzle's groups has a name beginning "A-" or "a-", an answer is handed back when the word "a", capital or small, opens a longer name, even after the verb. Use a hyphen, or leave it out. On other puzzles, an answer's opening "a" is skipped.
 - An opening "an" is skipped, and so is "the" before the verb. A second article, as in "all the A team", is handed back.
 - Two names are the same group when they differ only in the capitals A to Z, extra spaces, the kind of apostrophe, or a closing "people" or "person" after another word. A group is shown as it was first typed.
+- In any statement or answer, the hyphens U+2010 and U+2011 count as the keyboard's, and the ligatures U+FB00 to U+FB06 as their plain letters: ff, fi, fl, ffi, ffl, st and st. That goes for a name's length and for slips too. They're shown plainly, with no remark. Other characters that look alike stay as they are.
 - Singulars and plurals are never guessed. "Mammal" and "mammals" are two groups, "every whale is a mammal" is shown as "All whale are mammal", and a cast reads "Ada: in mammals, not in fish, in whales". In an answer, "whale" for "whales" is just a dropped letter, and "mouse" for "mice" is handed back.
 - Names are only labels. The tutor doesn't know that "non-smokers" excludes "smokers", and in an answer it takes "atypical" for a slip in "typical".
 

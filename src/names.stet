@@ -73,12 +73,11 @@ fn qualifier_opening(plain: Str) -> Str? {
 }
 
 fn is_allowed(char: Char) -> Bool {
-  is_hyphen = char is '-' | '\u{2010}' | '\u{2011}'
   is_apostrophe = folded("{char}") == "'"
   is_text = unicode.is_letter(char) or is_accent(char) or unicode.is_digit(char)
 
   // Some letters and accents are invisible, and would make two groups look like one.
-  (is_text and not unicode.is_default_ignorable(char)) or char == ' ' or is_hyphen or is_apostrophe
+  (is_text and not unicode.is_default_ignorable(char)) or char is ' ' | '-' or is_apostrophe
 }
 
 pub fn is_accent(char: Char) -> Bool { unicode.category(char) is :nonspacing_mark | :spacing_mark }

@@ -34,8 +34,6 @@ const ways_to_say_nothing = [
   "no conclusion",
 ]
 
-const no_break_spaces = ["\u{a0}", "\u{2007}", "\u{202f}"]
-
 // A statement that's been taken apart, before anything is made of its names. Each word is as it was
 // typed, with any comma that follows it. The form is none if it has two meanings.
 pub data Clause { form: Form?, subject: List<Text>, predicate: List<Text>, could_be_reply: Bool }
@@ -210,9 +208,7 @@ table form_of(quantifier: Quantifier, is_negated: Bool) -> Form? {
 
 // The words, without an opening "so" or a closing full stop. A comma stays on the word before it.
 fn words_of(typed: Str) -> List<Text> {
-  var spaced = unicode.nfc(typed).replace(",", " , ")
-  for space in no_break_spaces { spaced = spaced.replace(space, " ") }
-
+  spaced = as_if_typed(typed).replace(",", " , ")
   var words = List<Text>()
   for word in spaced.trim().trim_suffix(".").trim_suffix("!").words() {
     match names.folded(word) {
@@ -225,6 +221,29 @@ fn words_of(typed: Str) -> List<Text> {
   }
 
   without_leading(words, ["so", "therefore"])
+}
+
+// Accents are joined to their letters last, since one may follow a ligature.
+fn as_if_typed(pasted: Str) -> Text {
+  var text = ""
+  for char in pasted.chars {
+    if keys_for(char) is some(keys) { text.add(keys) } else { text.push_char(char) }
+  }
+
+  unicode.nfc(text)
+}
+
+// The no-break spaces, hyphens and ligatures that come with text from a document.
+table keys_for(char: Char) -> Str? {
+  '\u{a0}' or '\u{2007}' or '\u{202f}' => " "
+  '\u{2010}' or '\u{2011}'             => "-"
+  '\u{fb00}'                           => "ff"
+  '\u{fb01}'                           => "fi"
+  '\u{fb02}'                           => "fl"
+  '\u{fb03}'                           => "ffi"
+  '\u{fb04}'                           => "ffl"
+  '\u{fb05}' or '\u{fb06}'             => "st"
+  else                                 => none
 }
 
 // The text as it's compared, with no capitals or commas.
