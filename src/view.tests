@@ -567,6 +567,30 @@ test "a pasted ligature counts as its letters, and isn't a slip" {
   expect screen_after(keys).contains("3 solved")
 }
 
+const theists = "{add}All priests are believers\rAll believers are theists\r"
+const atypical = "{add}All cats are pets\rAll pets are very atypical\r"
+
+test "an a that could make a name its opposite isn't forgiven" {
+  (keys, typed, name) = each(
+    (theists, "all priests are atheists", "atheists"),
+    (theists, "no priests are Atheists", "atheists"),
+    (atypical, "all cats are very typical", "very typical"),
+  )
+  screen = screen_after("{keys}{typed}\r")
+  expect screen.contains("So: {typed}") and screen.contains("0 solved")
+  expect prose(screen).starts_with("There's no group called “{name}” here. What")
+}
+
+test "any other slip is forgiven, even at the start of a word" {
+  (keys, remark): (Text, Text) = each(
+    ("{theists}all priests are thiests\r", "I read “thiests” as “theists”."),
+    ("{atypical}all cats are very atypicl\r", "I read “very atypicl” as “very atypical”."),
+    ("{next}all pirates are rave\r", "I read “rave” as “brave people”."),
+  )
+  said = prose(screen_after(keys))
+  expect said.starts_with("✓") and said.contains(remark)
+}
+
 table Action | keys: Str {
   switch     | "\t"
   enter      | "\r"
