@@ -173,8 +173,15 @@ pub fn misspellings(text: Str, alphabet: Str = "abcdefghijklmnopqrstuvwxyz") -> 
   }
 
   found.extend(letters.map(added => "{text}{added}"))
-  found.retain(each => each != text)
+  opposed = opposites(text)
+  found.retain(each => each != text and not opposed.has(each) and not opposites(each).has(text))
   found
+}
+
+// The text with an "a" before one of its words, as in "very atypical".
+pub fn opposites(text: Str) -> List<Text> {
+  words = text.split(' ').map(word => Text(word))
+  List.filled_by(words.size, at => (words[..at] + ["a{words[at]}"] + words[at + 1..]).join(" "))
 }
 
 // Groups with names that were supplied.

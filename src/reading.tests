@@ -175,6 +175,22 @@ test "a slip is forgiven even if it makes another word" {
   expect heard(each("some bakers are all", "some bakers are all, people")) == "some bakers are tall"
 }
 
+test "an answer is never judged as about the opposite of a name in it" (wording: Wording) {
+  name = each("theists", "very moral agents", "ardvarks", "B", "tall people")
+  for opposite in english.opposites(name) {
+    for (given, typed) in [(name, opposite[..]), (opposite[..], name)] {
+      groups = labeled(given, "believers", "priests")
+      for (subject, predicate) in [(Group.left, Group.right), (Group.right, Group.left)] {
+        text =
+          Wording { ..wording, subject, predicate }.text(labeled(typed, "believers", "priests"))
+        for answer in [text, text.upper_ascii()] {
+          expect read_answer(answer, groups) fails Problem.unknown_group(typed.lower_ascii())
+        }
+      }
+    }
+  }
+}
+
 test "a correction quotes just the name, as it was typed" {
   (typed, name): (Text, Text) = each(
     ("So, some of AGR, are rich", "of AGR"),
