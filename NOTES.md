@@ -2,7 +2,7 @@
 
 ## Open questions
 - **What if a name is one slip from two groups?** It's handed back, naming them, even if one is the middle group. The ticket would have it count as both, but rule 6 forbids a guess. A name that's spelled right is always its own group, however close another is.
-- **Is a slip forgiven when it makes another word?** Yes, with the remark, since the tutor knows no grammar. So "atypical" is read as "typical", and "some bakers are all" as "some bakers are tall".
+- **Does a word start after a hyphen?** No, since only spaces part words. So "non-atheists" is still forgiven as a slip in "non-theists", with the remark.
 - **Does Ctrl-O leave the puzzle?** Only once the new one opens. After giving up with Esc, the remark on a corrected name is still there.
 
 ## Rules that must always hold

@@ -88,7 +88,8 @@ Names have these limits:
 - Two names are the same group when they differ only in the capitals A to Z, extra spaces, the kind of apostrophe, or a closing "people" or "person" after another word. A group is shown as it was first typed.
 - In any statement or answer, the hyphens U+2010 and U+2011 count as the keyboard's, and the ligatures U+FB00 to U+FB06 as their plain letters: ff, fi, fl, ffi, ffl, st and st. That goes for a name's length and for slips too. They're shown plainly, with no remark. Other characters that look alike stay as they are.
 - Singulars and plurals are never guessed. "Mammal" and "mammals" are two groups, "every whale is a mammal" is shown as "All whale are mammal", and a cast reads "Ada: in mammals, not in fish, in whales". In an answer, "whale" for "whales" is just a dropped letter, and "mouse" for "mice" is handed back.
-- Names are only labels. The tutor doesn't know that "non-smokers" excludes "smokers", and in an answer it takes "atypical" for a slip in "typical".
+- Names are only labels. The tutor doesn't know that "non-smokers" excludes "smokers".
+- A name that differs from a group's only by having or lacking an "a", capital or small, at the start of one of its words isn't one slip from it. So "atheists" isn't taken for "theists", nor "ctors" for "actors". Every other slip is forgiven, even if it makes another word, as "rave" does for "brave".
 
 A long name is shortened on its ring, or replaced by a number with a key. Statements and explanations give it whole.
 

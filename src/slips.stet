@@ -2,14 +2,27 @@
 import unicode
 import ./names { is_accent }
 
-// Whether one letter was added, dropped or changed, or two neighboring letters were swapped.
+// Whether one letter was added, dropped or changed, or two neighboring letters were swapped. Both
+// texts have been folded.
 pub fn is_one_slip(typed: Str, meant: Str) -> Bool {
   match differing_parts(symbols_of(typed), symbols_of(meant)) {
-    ([one], []) | ([], [one]) => is_letter(one)
+    ([added], []) => is_letter(added) and not has_extra_a(typed, meant)
+    ([], [dropped]) => is_letter(dropped) and not has_extra_a(meant, typed)
     ([one], [other]) => is_letter(one) and is_letter(other)
     ([a, b], [c, d]) => a == d and b == c and is_letter(a) and is_letter(b)
     else => false
   }
+}
+
+// Whether the one extra letter is an "a" that starts a word. That's no slip, since it can reverse
+// the meaning, as in "atheists".
+fn has_extra_a(longer: Str, shorter: Str) -> Bool {
+  words = shorter.split(' ').list()
+  for at, word in longer.split(' ').list() {
+    if word == "a{words[at]}" { return true }
+  }
+
+  false
 }
 
 // What's left of each, without the start and the end that they share.
