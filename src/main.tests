@@ -128,6 +128,22 @@ test "a sheet that says none but is refused" {
   expect printed_errors().contains("“but”") and Stdout.out.is_empty()
 }
 
+test "a line with therefore or so gets a sheet refused" {
+  Stdin.after(1s, "\x11")
+  contents = """
+    All men are mortal; therefore all Greeks are men
+    All men are mortal. All Greeks are men.
+    So, all men are mortal. All Greeks are men.
+    """
+  expect run_with_sheet(contents) == 1 and Stdout.out.is_empty()
+
+  reason = "marks a conclusion, but a puzzle needs two statements that are given."
+  expect printed_errors().lines() == [
+    "rings: line 1: Second statement: An opening “therefore” {reason}",
+    "rings: line 3: First statement: An opening “so” {reason}",
+  ]
+}
+
 test "a sheet with no puzzles is refused" {
   expect run_with_sheet("# Week 3\n") == 1 and Stdout.out.is_empty()
   expect printed_errors().contains("sheet.txt: there are no puzzles")

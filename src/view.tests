@@ -591,6 +591,13 @@ test "any other slip is forgiven, even at the start of a word" {
   expect said.starts_with("✓") and said.contains(remark)
 }
 
+test "therefore gets a statement handed back, but may open an answer" {
+  screen = words_after("{add}All men are mortal\rTherefore all Greeks are men\r")
+  expect screen.contains("All men are mortal. Second: Therefore all Greeks are men ─")
+  expect screen.contains("“therefore” marks a conclusion")
+  expect screen_after("Therefore, all pirates are brave\r", 2).contains("✓")
+}
+
 table Action | keys: Str {
   switch     | "\t"
   enter      | "\r"
