@@ -109,7 +109,7 @@ pub fn gist(text: Str) -> Text {
 fn is_filler(word: Str, kept: [Text]) -> Bool {
   previous = kept.last()
   match word {
-    "so" => previous is none
+    "so" | "therefore" => previous is none
     "," => previous is not some("no" | "none") and kept is not ["not"]
     "of" | "the" => previous is some("all" | "every" | "some" | "none of")
     "a" | "an" => previous is some("all" | "every" | "some" | "none of" | "are" | "not")

@@ -287,7 +287,7 @@ test "beside a name that begins with A-, an a that opens no name is still read" 
 const stray_words = [
   "all", "every", "some", "no", "none", "not", "nothing", "follows", "are", "is", "aren't", "of",
   "a", "the", "so", ",", ".", "?", "bakers", "singers", "tall", "people", "only", "most", "never",
-  "non", "or", "maybe", "taller", "¬",
+  "non", "or", "maybe", "taller", "¬", "therefore",
 ]
 
 // Every text that's one slip away: a word or its last letter is left out, or a word is added,
@@ -374,5 +374,21 @@ test "after any one slip, a text means the same as a statement and as an answer"
       // This covers a name that an answer would have had corrected.
       expect not conclusions.any(conclusion => is_same_statement(read, conclusion, groups))
     }
+  }
+}
+
+// The words that give a statement its form, and the few that README.md says are skipped.
+const form_words = [
+  "all", "every", "some", "no", "none", "not", "are", "is", "aren't", "isn’t", "of", "a", "an",
+  "the",
+]
+
+test "a statement that's accepted keeps each of my words, in its form or in a name" {
+  for typed in clear_answers().flat_map(text => slips_of(text)) {
+    sentence = supplied.read_sentence(typed) catch _ { continue }
+    written = typed.trim().trim_suffix(".").replace(",", " ")
+    kept = "{sentence.subject.text} {sentence.predicate.text}"
+    expect kept.words().filter(word => not form_words.has(word))
+      == written.words().filter(word => not form_words.has(word))
   }
 }
