@@ -68,7 +68,7 @@ In the rings, `░` must be empty, `●` must be occupied, and someone is in at 
 
 ## Your own puzzles
 
-Press Ctrl-O, and type two statements, each ended by Enter. The puzzle is added after the last, and opened. Ctrl-N and Ctrl-P give up and turn as usual. Statements are worded like conclusions, and a pair needs three groups, with exactly one in both statements. Anything else is handed back with the reason.
+Press Ctrl-O, and type two statements, each ended by Enter. The puzzle is added after the last, and opened. Ctrl-N and Ctrl-P give up and turn as usual. Statements are worded like conclusions, and a pair needs three groups, with exactly one in both statements. Anything else is handed back with the reason. That includes a statement that opens with "so" or "therefore", which marks a conclusion. An answer may open with either.
 
 A worksheet is a UTF-8 file of up to 1 MB, whose puzzles take the place of the 64. Each line has two statements, parted by a full stop or semicolon. Blank lines, and those beginning with #, are skipped.
 

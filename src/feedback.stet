@@ -74,6 +74,8 @@ pub fn on_entry(fault: Fault?) -> List<Paragraph> {
 pub fn reason_for(fault: Fault) -> Text {
   match fault {
     :not_a_statement => "I can't read that as a statement with all, some or no."
+    :marks_a_conclusion(marker) =>
+      "An opening “{marker}” marks a conclusion, but a puzzle needs two statements that are given."
     :bad_name(flaw) => on_flaw(flaw)
     :doubtful_a => use_a_hyphen
     :one_group(name) => "A statement needs two groups, but both of these are {name.text}."

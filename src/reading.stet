@@ -34,12 +34,13 @@ const ways_to_say_nothing = [
   "no conclusion",
 ]
 
+const conclusion_markers = ["so", "therefore"]
+
 // A statement that's been taken apart, before anything is made of its names. Each word is as it was
 // typed, with any comma that follows it. The form is none if it has two meanings.
 pub data Clause { form: Form?, subject: List<Text>, predicate: List<Text>, could_be_reply: Bool }
 
-pub fn Clause.of(typed: Str) -> Clause? {
-  words = words_of(typed)
+pub fn Clause.of(words: [Text]) -> Clause? {
   (quantifier, rest) = try split_quantifier(words)
   verb_at = try rest.find_where(word => plain(word) is "are" | "is")
   after_verb = rest[verb_at + 1..]
@@ -80,19 +81,19 @@ pub fn read_answer(typed: Str, topic: Topic) -> Reading {
 
   // A name is reported as corrected exactly when it isn't a spelling of the group that's judged.
   claim if succeeds and result.answer is :conclusion(statement) {
-    Clause.of(typed) is some(parts)
+    Clause.of(answer_words(typed)) is some(parts)
       and is_reported(subject_names(parts.subject), statement.subject, result.corrections)
         != is_spelled_right(subject_names(parts.subject), statement.subject, topic)
       and is_reported([parts.predicate_name()], statement.predicate, result.corrections)
         != is_spelled_right([parts.predicate_name()], statement.predicate, topic)
   }
 
-  words = words_of(typed)
+  words = answer_words(typed)
   if ways_to_say_nothing.has(plain(words.join(" "))) and not is_reply(words) {
     return Reading { answer: :nothing }
   }
 
-  clause = Clause.of(typed) else fail Problem.not_a_statement
+  clause = Clause.of(words) else fail Problem.not_a_statement
   if could_lose_a(clause, topic) { fail Problem.doubtful_a }
   if clause.could_be_reply { fail Problem.not_a_statement }
 
@@ -206,8 +207,16 @@ table form_of(quantifier: Quantifier, is_negated: Bool) -> Form? {
   :none_of    | true  => :all_are
 }
 
-// The words, without an opening "so" or a closing full stop. A comma stays on the word before it.
-fn words_of(typed: Str) -> List<Text> {
+fn answer_words(typed: Str) -> List<Text> { without_leading(words_of(typed), conclusion_markers) }
+
+// The opening "so" or "therefore", if there is one.
+pub fn conclusion_marker(words: [Text]) -> Str? {
+  opening = plain(try words.first())
+  conclusion_markers.first_where(marker => marker == opening.trim_suffix(":"))
+}
+
+// The words, without a closing full stop. A comma stays on the word before it.
+pub fn words_of(typed: Str) -> List<Text> {
   spaced = as_if_typed(typed).replace(",", " , ")
   var words = List<Text>()
   for word in spaced.trim().trim_suffix(".").trim_suffix("!").words() {
@@ -220,7 +229,7 @@ fn words_of(typed: Str) -> List<Text> {
     }
   }
 
-  without_leading(words, ["so", "therefore"])
+  words
 }
 
 // Accents are joined to their letters last, since one may follow a ligature.

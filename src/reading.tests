@@ -365,7 +365,9 @@ test "after any one slip, a text means the same as a statement and as an answer"
     answer: Reading? = read_answer(typed, groups) catch _ { none }
     sentence: supplied.Sentence? = supplied.read_first(typed) catch _ { none }
     if answer is some(Reading { answer: :conclusion(conclusion), corrections: [] }) {
-      if typed.contains(" a {groups.term(conclusion.subject).plural()}") {
+      if typed.words().first() is some("so" | "therefore") {
+        expect supplied.read_first(typed) fails :marks_a_conclusion(_)
+      } else if typed.contains(" a {groups.term(conclusion.subject).plural()}") {
         expect supplied.read_first(typed) fails :doubtful_a
       } else {
         expect sentence is some(read) and is_same_statement(read, conclusion, groups)

@@ -11,6 +11,8 @@ pub data Sentence { form: Form, subject: Name, predicate: Name }
 // Why a statement is handed back.
 pub type Fault =
   | not_a_statement
+  // It opens with this word, such as "therefore".
+  | marks_a_conclusion(Text)
   | bad_name(Flaw)
   // The "A" of "A students" could be an article or part of the name.
   | doubtful_a
@@ -23,7 +25,10 @@ pub type Fault =
   | mistakable(Text, Text)
 
 pub fn read_sentence(typed: Str) -> Sentence {
-  clause = Clause.of(typed) else fail Fault.not_a_statement
+  words = reading.words_of(typed)
+  if reading.conclusion_marker(words) is some(marker) { fail Fault.marks_a_conclusion(marker) }
+
+  clause = Clause.of(words) else fail Fault.not_a_statement
   if clause.has_doubtful_a() { fail Fault.doubtful_a }
   if clause.could_be_reply { fail Fault.not_a_statement }
 

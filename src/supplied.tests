@@ -31,7 +31,7 @@ test "the first statement's outer group is on the left, and each name is as firs
 
 test "a name loses its article and its extra spaces, and nothing else" {
   expect shown(
-    "So, none of the O’Neills, aren't  people\u{a0}who DON’T smoke!",
+    "None of the O’Neills, aren't  people\u{a0}who DON’T smoke!",
     "every O'Neills is an heir of the Crown",
   )
     == "all O’Neills are people who DON’T smoke; all O’Neills are heir of the Crown; people who DON’T smoke|O’Neills|heir of the Crown"
@@ -60,8 +60,26 @@ test "what's unclear in a conclusion is unclear in a statement" {
   expect read_first("all cats are the pets") fails :the_after_the_verb
 }
 
+test "an opening so or therefore marks a conclusion, whatever comes after it" {
+  (opening, marker): (Text, Text) = each(
+    ("so", "so"),
+    ("So,", "so"),
+    ("\u{a0}THEREFORE ,", "therefore"),
+    ("Therefore:", "therefore"),
+  )
+  for rest in [
+    "",
+    "none of the cats are dogs",
+    "none of A students are keen",
+    "Socrates is a man",
+  ] {
+    expect read_first("{opening} {rest}") fails Fault.marks_a_conclusion(marker)
+    expect pair_of("all cats are keen", "{opening} {rest}") fails Fault.marks_a_conclusion(marker)
+  }
+}
+
 test "an a that opens a longer name is handed back, unless it's small and after the verb" {
-  opening = each("all", "every", "not all", "some", "some of", "no", "none", "So, none of")
+  opening = each("all", "every", "not all", "some", "some of", "no", "none", "None of")
   verb = each("are", "is not", "aren't")
   for (subject, predicate) in [
     ("A students", "keen"),
