@@ -129,6 +129,10 @@ The proofs leave out two jobs, which are only tested:
 - A statement that you type is kept as it was read, or else stays to be corrected and adds nothing. A pair that's accepted is added after the last puzzle, and opened with no answer.
 - Adding a puzzle, or giving up, leaves the other puzzles, your answers and the setting as they were.
 
+**Pasted text**
+
+- Two statements, or two answers, that are the same once their pasted characters have been made plain are read the same, or handed back for the same reason. That each hyphen and ligature is made plain correctly is only tested.
+
 ## What's only tested
 
 - **The screen.** Every answer to every built-in puzzle is drawn under both settings, with the rings beside the words at 80 by 24 and below them at 38 by 50. So is every answer to a typed-in puzzle of each shape, at 80 by 24. The tests read the statements, the setting, the rings and the words back from the frame, and compare them with a separate search of all 256 ways to fill the regions. The shading and marks have to describe exactly the allowed worlds, the reasons in a legend or a proof have to come from the statements or the setting and be enough, and all that's said of a cast has to be true. Other sizes are sampled.

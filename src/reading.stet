@@ -109,6 +109,19 @@ pub fn read_answer(typed: Str, topic: Topic) -> Reading {
   Reading { answer: :conclusion(Statement(form, subject, predicate)), corrections }
 }
 
+// Pasted characters change neither what's read nor the objection.
+pub proof fn pasted_answer_reads_as_typed(pasted: Str, typed: Str, topic: Topic) {
+  require as_if_typed(pasted) == as_if_typed(typed)
+
+  claim if read_answer(typed, topic) returns one {
+    read_answer(pasted, topic) returns other and one == other
+  }
+
+  claim if read_answer(typed, topic) fails one and read_answer(pasted, topic) fails other {
+    one == other
+  }
+}
+
 // Beside a name such as "A-students", no "a" that opens a longer name is plainly an article.
 fn could_lose_a(clause: Clause, topic: Topic) -> Bool {
   if not Group.all.any(group => plain(topic.term(group).plural()).starts_with("a-")) {
@@ -233,7 +246,7 @@ pub fn words_of(typed: Str) -> List<Text> {
 }
 
 // Accents are joined to their letters last, since one may follow a ligature.
-fn as_if_typed(pasted: Str) -> Text {
+pub fn as_if_typed(pasted: Str) -> Text {
   var text = ""
   for char in pasted.chars {
     if keys_for(char) is some(keys) { text.add(keys) } else { text.push_char(char) }

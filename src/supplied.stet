@@ -39,6 +39,14 @@ pub fn read_sentence(typed: Str) -> Sentence {
   Sentence { form, subject, predicate }
 }
 
+// Pasted characters change neither what's read nor the fault.
+pub proof fn pasted_statement_reads_as_typed(pasted: Str, typed: Str) {
+  require reading.as_if_typed(pasted) == reading.as_if_typed(typed)
+
+  claim if read_sentence(typed) returns one { read_sentence(pasted) returns other and one == other }
+  claim if read_sentence(typed) fails one and read_sentence(pasted) fails other { one == other }
+}
+
 // A second statement isn't tested like this, since it's handed back with all of the pair's groups.
 pub fn read_first(typed: Str) -> Sentence {
   first = read_sentence(typed)
