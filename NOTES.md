@@ -1,9 +1,8 @@
 # Notes
 
 ## Open questions
-- **What if a name is one slip from two groups?** It's handed back, naming them, even if one is the middle group. The ticket would have it count as both, but rule 6 forbids a guess. A name that's spelled right is always its own group, however close another is.
+- **Should other openings like "but" be handed back?** Only those in README.md are. So "None besides members are voters" is still a "no" statement about a group called "besides members", and so it is with "apart from" or "excepting".
 - **Does a word start after a hyphen?** No, since only spaces part words. So "non-atheists" is still forgiven as a slip in "non-theists", with the remark.
-- **Does Ctrl-O leave the puzzle?** Only once the new one opens. After giving up with Esc, the remark on a corrected name is still there.
 
 ## Rules that must always hold
 1. I'm told that my conclusion follows only if it's true in every world that the statements allow, and whenever it is, I'm told so.
@@ -17,7 +16,7 @@
 9. Adding a puzzle, or giving up, never changes my other answers or the setting.
 10. An answer with a forgiven slip gets the same verdict, rings, cast and score as it does when it's spelled right.
 11. I'm always told when I was judged on a corrected name.
-12. A word that README.md's limits call doubtful gets my text handed back, as I typed it and with the reason. It adds no puzzle, and changes no answer or score.
+12. A doubtful word, such as the "but" of "none but" or a supplied "therefore" (README.md gives them all), gets my text handed back, as I typed it and with the reason. It adds no puzzle, and changes no answer or score.
 13. Text with the hyphens U+2010 and U+2011, or the ligatures U+FB00 to U+FB06, gets the same groups, refusals, verdicts and score as it does when typed plainly.
 
 ## Other rules
@@ -30,8 +29,9 @@
 - In any statement or answer, a no-break space counts as a space.
 - What can't be read stays in the input to be corrected, and doesn't change the score. The tutor's objection stays up while I retype, and hides the last verdict until I enter an answer or an empty line, press Esc or leave the puzzle.
 - A slip may be in any accepted way of writing a name, including a closing "people" or "person". Adding or dropping a whole word is never a slip, even if the word has one letter.
+- A name that's one slip from two groups is handed back, naming them, even if one is the middle group. A name that's spelled right is always its own group, however close another is.
 - An opening article, or a "not" after the verb, is never taken for a misspelled part of a name. So "are not dogs" isn't read as "are hot dogs".
-- The remark on a corrected name quotes it with the capitals and inner commas that I typed. Entering any text ends the remark, even text that's handed back. Esc, the help and an empty line that doesn't move on all keep it.
+- The remark on a corrected name quotes it with the capitals and inner commas that I typed. Entering any answer ends the remark, even one that's handed back. Esc, the help and an empty line that doesn't move on all keep it. So does Ctrl-O, until the new puzzle opens.
 - A mistaken "nothing" is shown the strongest conclusion that follows, with its proof. No cast could refute it.
 - A puzzle counts as solved while its latest answer is right under the current setting, however many tries that took.
 - When the other setting would reverse a verdict, the tutor says so.
@@ -43,6 +43,7 @@
 - Ctrl-O drops a half-typed answer, as turning does. Pressed again, it keeps the statements typed so far.
 - The first statement's outer group gets the left ring, and the second's gets the right.
 - A supplied name's length is counted without its article or extra spaces. An accent is the same whether it's part of its letter or a character of its own.
+- A supplied name's opening is found after skipping any "of" or article, so "all of the one percent are rich" is handed back. The reason quotes it in small letters.
 - In a supplied statement, an "a" that opens a longer name is skipped only if it's a small letter after the verb. Otherwise the statement is handed back, advising a hyphen, even after "no".
 - On a puzzle with a name beginning "A-", an answer's "a" is doubtful after "no", "of" or another article too, as in "all of the A students". It isn't if the "of" is part of a group's name, as in "of a kind".
 - A missing space makes another name, so "black birds" and "blackbirds" are two groups. Words are parted only by spaces, so "all-rounders" and "people who don't smoke" are names.

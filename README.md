@@ -36,7 +36,7 @@ f1 help  tab empty groups  ctrl+n next  ctrl+p previous  ctrl+o new  ctrl+q quit
     tmp/main --puzzle 6 --never-empty
     tmp/main --sheet week3.txt --puzzle 2
 
-It's best in a terminal of at least 80 by 24, with a font that has Braille characters. The least usable size is 38 columns by 12 rows, with scrolling, and long names need more rows. A smaller window isn't refused, but it has no rings below 38 columns, cuts the setting short below 24, and may have no row for the verdict.
+It's best in a terminal of at least 80 by 24, with a font that has Braille characters. The least usable size is 38 columns by 12 rows, with scrolling, and long names need more rows. A narrow window, even of that size, can cut off the score. A smaller window isn't refused, but it has no rings below 38 columns, cuts the setting short below 24, and may have no row for the verdict.
 
 There are 64 built-in puzzles, one for each possible pair of statements. Nothing is saved between runs, and Ctrl-Q quits without asking.
 
@@ -50,7 +50,7 @@ Type a conclusion about the two outer groups, and press Enter:
 
 Everyday wordings work too, such as `not every baker is tall`. But `all bakers are not tall` has two meanings, so you're asked which.
 
-Each of an answer's two names may have one slip: a letter added, dropped or changed, or two neighbouring letters swapped. An accented letter is one letter, and digits, spaces, hyphens and apostrophes aren't letters. The verdict then comes with a remark, such as `I read “pirats” as “pirates”.`, which stays until you enter something else or leave the puzzle. If a name is one slip from two groups, you're asked which. All other words have to be spelled right, and so do the statements that you supply.
+Each of an answer's two names may have one slip: a letter added, dropped or changed, or two neighbouring letters swapped. An accented letter is one letter, and digits, spaces, hyphens and apostrophes aren't letters. An "a" that's added or dropped at the start of a word isn't a slip. After a slip, the verdict comes with a remark, such as `I read “pirats” as “pirates”.`, which stays until you enter something else or leave the puzzle. If a name is one slip from two groups, you're asked which. All other words have to be spelled right, and so do the statements that you supply.
 
 | Key | What it does |
 |-|-|
@@ -82,9 +82,10 @@ Names have these limits:
 
 - A name has 1 to 40 characters: letters, accented ones included, digits, spaces, hyphens and apostrophes. It can't contain the words all, every, some, no, none, not, is or are.
 - A name can't open with the word "but", "except", "save", "and" or "one", or with "other than". So "None but members are voters" and "No one is perfect" are handed back, asking for a plain all, no or some statement. Those words are allowed later in a name, and in a longer or hyphenated word, as in "poor but honest", "butlers" and "one-eyed cats".
-- An "a" that opens a longer name is skipped only when it's a small letter and comes after the verb, as in "every whale is a mammal". Otherwise the statement is handed back, so use a hyphen: "A-students", and not "A students". "A" by itself is a name.
+- In a supplied statement, an "a" that opens a longer name is skipped only when it's a small letter and comes after the verb, as in "every whale is a mammal". Otherwise the statement is handed back, so use a hyphen: "A-students", and not "A students". "A" by itself is a name.
 - If any of a puzzle's groups has a name beginning "A-" or "a-", an answer is handed back when the word "a", capital or small, opens a longer name, even after the verb. Use a hyphen, or leave it out. On other puzzles, an answer's opening "a" is skipped.
 - An opening "an" is skipped, and so is "the" before the verb. A second article, as in "all the A team", is handed back.
+- A supplied name's opening "of" is skipped before the verb, so "all of noble birth are rich" is about "noble birth". Write "people of noble birth".
 - Two names are the same group when they differ only in the capitals A to Z, extra spaces, the kind of apostrophe, or a closing "people" or "person" after another word. A group is shown as it was first typed.
 - In any statement or answer, the hyphens U+2010 and U+2011 count as the keyboard's, and the ligatures U+FB00 to U+FB06 as their plain letters: ff, fi, fl, ffi, ffl, st and st. That goes for a name's length and for slips too. They're shown plainly, with no remark. Other characters that look alike stay as they are.
 - Singulars and plurals are never guessed. "Mammal" and "mammals" are two groups, "every whale is a mammal" is shown as "All whale are mammal", and a cast reads "Ada: in mammals, not in fish, in whales". In an answer, "whale" for "whales" is just a dropped letter, and "mouse" for "mice" is handed back.
@@ -99,7 +100,7 @@ These rules hold for built-in and supplied puzzles, under both settings, and for
 
 The proofs leave out two jobs, which are only tested:
 
-- **Reading your words:** that clear text is accepted and read as you meant it, which names are the same group or could be mixed up, and what counts as a right spelling or as one slip.
+- **Reading your words:** that clear text is accepted and read as you meant it, which words are doubtful, which names are the same group or could be mixed up, and what counts as a right spelling or as one slip.
 - **The keys and the screen:** that each key does its job, and that everything is worded correctly, drawn in the right place and in view.
 
 **Verdicts**
@@ -138,7 +139,8 @@ The proofs leave out two jobs, which are only tested:
 - **The screen.** Every answer to every built-in puzzle is drawn under both settings, with the rings beside the words at 80 by 24 and below them at 38 by 50. So is every answer to a typed-in puzzle of each shape, at 80 by 24. The tests read the statements, the setting, the rings and the words back from the frame, and compare them with a separate search of all 256 ways to fill the regions. The shading and marks have to describe exactly the allowed worlds, the reasons in a legend or a proof have to come from the statements or the setting and be enough, and all that's said of a cast has to be true. Other sizes are sampled.
 - **Your words.** Generated wordings have to be read as they're meant. When words are added, dropped, changed or swapped, the result has to be refused unless it's still in a phrasebook of clear answers, once the slips that were reported are put right. Arbitrary text is only tested not to cause a crash.
 - **Your slips.** What counts as one slip is compared with a separate list of all possible slips, for every text of up to four characters from a small alphabet. Every conclusion to every built-in puzzle is entered with a slip in each name, under both settings, and its screen and score are checked as above at 80 by 24. Long names have an example, and the widest can need PgDn to reach a remark.
-- **Your names.** Generated pairs, with awkward names, have to be read as they're meant, and a garbled text has to mean the same as a statement and as an answer, except that a statement's names are never corrected and its doubtful "a" is handed back. With four sets of awkward names, every shape gets the built-in puzzle's verdicts. At 80 by 24, generated long names have to be matched to their rings.
+- **Your names.** Generated pairs, with awkward names, have to be read as they're meant, and a garbled text has to mean the same as a statement and as an answer, except that a statement's names are never corrected and its doubtful "a", "so" or "therefore" is handed back. A garbled statement that's accepted has to keep each word in a name, apart from the words of its form, "of" and articles. With four sets of awkward names, every shape gets the built-in puzzle's verdicts. At 80 by 24, generated long names have to be matched to their rings.
+- **Doubtful words and pasted text.** In generated wordings, a supplied name has to be handed back if it opens with "but" or the like, and kept whole otherwise. An answer has to be handed back if it leaves the hyphen out of "A-students", or adds or drops a word's opening "a". Generated names with pasted hyphens and ligatures have to get the same puzzle, reading or refusal as plain ones.
 - **Worksheets.** Generated sheets have to give all of their puzzles in order, or just their bad lines. The built program is run on the largest.
 - **The lesson.** Generated runs of keys, which also misspell names, add puzzles and give them up, are compared with a plain record of the answers, for the screen and the score.
 - That the valid syllogisms are the textbooks' 15, or 24 if groups are never empty.
