@@ -96,7 +96,9 @@ fn on_flaw(flaw: Flaw) -> Text {
       "A name can't contain {describe(char)}. Use letters, digits, spaces, hyphens and apostrophes."
     :reserved_word(word) => "A name can't contain the word “{word}”."
     :opens_with_article => "One article is skipped, and a name can't open with another."
-    :opens_with_qualifier(opening) => "A name can't open with “{opening}”, which could change the meaning. Give a plain all, no or some statement."
+    :opens_with_qualifier(opening) =>
+      "A name can't open with “{opening}”, which could change the meaning. "
+        + "Give a plain all, no or some statement."
   }
 }
 
