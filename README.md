@@ -82,6 +82,7 @@ Names have these limits:
 
 - A name has 1 to 40 characters: letters, accented ones included, digits, spaces, hyphens and apostrophes. It can't contain the words all, every, some, no, none, not, is or are.
 - A name can't open with the word "but", "except", "save", "and" or "one", or with "other than". So "None but members are voters" and "No one is perfect" are handed back, asking for a plain all, no or some statement. Those words are allowed later in a name, and in a longer or hyphenated word, as in "poor but honest", "butlers" and "one-eyed cats".
+- An opening that isn't listed here is read as part of the name. So "None besides members are voters" is about a group called "besides members".
 - In a supplied statement, an "a" that opens a longer name is skipped only when it's a small letter and comes after the verb, as in "every whale is a mammal". Otherwise the statement is handed back, so use a hyphen: "A-students", and not "A students". "A" by itself is a name.
 - If any of a puzzle's groups has a name beginning "A-" or "a-", an answer is handed back when the word "a", capital or small, opens a longer name, even after the verb. Use a hyphen, or leave it out. On other puzzles, an answer's opening "a" is skipped.
 - An opening "an" is skipped, and so is "the" before the verb. A second article, as in "all the A team", is handed back.
@@ -91,6 +92,7 @@ Names have these limits:
 - Singulars and plurals are never guessed. "Mammal" and "mammals" are two groups, "every whale is a mammal" is shown as "All whale are mammal", and a cast reads "Ada: in mammals, not in fish, in whales". In an answer, "whale" for "whales" is just a dropped letter, and "mouse" for "mice" is handed back.
 - Names are only labels. The tutor doesn't know that "non-smokers" excludes "smokers".
 - A name that differs from a group's only by having or lacking an "a", capital or small, at the start of one of its words isn't one slip from it. So "atheists" isn't taken for "theists", nor "ctors" for "actors". Every other slip is forgiven, even if it makes another word, as "rave" does for "brave".
+- Only a space starts a new word. So "all-rounders" is a name, and "non-atheists" is still one slip from "non-theists".
 
 A long name is shortened on its ring, or replaced by a number with a key. Statements and explanations give it whole.
 
