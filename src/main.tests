@@ -54,9 +54,10 @@ test "it says so if there's no terminal" {
 
 const week_3 = "# Week 3\nAll men are mortal. All Greeks are men.\n\nSome poets are rich; no rich people are sad\n"
 
-fn run_with_sheet(contents: Str, puzzle: Int = 1) -> u8 {
+fn run_with_sheet(contents: Str, puzzle: Int = 1, is_never_empty: Bool = false) -> u8 {
   Fs.files["sheet.txt"] = copy contents.bytes
   Env.arguments = ["--sheet", "sheet.txt", "--puzzle", "{puzzle}"]
+  if is_never_empty { Env.arguments.push("--never-empty") }
   main()
 }
 
@@ -65,11 +66,17 @@ fn printed_errors() -> Text {
 }
 
 // What's on the screen just before Ctrl-Q, when these keys are typed at one of a sheet's puzzles.
-fn screen_after(keys: Str, contents: Str = week_3, puzzle: Int = 2) -> Text {
+fn screen_after(
+  keys: Str,
+  contents: Str = week_3,
+  puzzle: Int = 2,
+  is_never_empty: Bool = false,
+) -> Text {
   run_as_written()
   Stdin.after(1s, keys)
   Stdin.after(2s, "\x11")
-  expect run_with_sheet(contents, puzzle) == 0 and Fs.files["sheet.txt"] == contents.bytes
+  expect run_with_sheet(contents, puzzle, is_never_empty) == 0
+    and Fs.files["sheet.txt"] == contents.bytes
 
   var screen = tui.Pane.new(80, 24, 0)
   (drawn, _) = Stdout.out.cut_bytes("\x1b[?1049l")  // That puts the shell's screen back.
@@ -86,6 +93,17 @@ test "a sheet's puzzles take the place of the 64" {
     ("{both}\x0fall A are B\rall B are C\r", "Puzzle 3/3, 2 solved"),
   )
   expect screen_after(keys).contains(expected)
+}
+
+test "moving on from a sheet's only puzzle keeps its verdict, but ends its remark" {
+  (keys, solved, sign, has_remark) =
+    each(("", 1, "✓", true), ("\r", 1, "✓", false), ("\r\t", 0, "✗", false))
+  contents = "All men are mortal. All Greeks are men."
+  screen = screen_after("some Greks are mortal\r{keys}", contents, 1, is_never_empty: true)
+  expect screen.contains("Puzzle 1/1, {solved} solved")
+  expect screen.contains(sign)
+  expect screen.contains("You'd be wrong if groups could be empty.") == (solved == 1)
+  expect screen.contains("I read “Greks” as “Greeks”.") == has_remark
 }
 
 test "a pasted hyphen counts as the keyboard's, in a sheet, a statement or an answer" {

@@ -86,6 +86,25 @@ test "a ring is numbered if no few words tell its name from both of the others" 
     .contains("(1) students of the north")
 }
 
+test "the key comes before the verdict at 20 rows, and after its proof at 19" {
+  topic = labeled(
+    "students of the north side of town",
+    "teachers of the north side of town",
+    "students of the south side of town",
+  )
+  pair = Premises {
+    first: Statement(:all_are, :left, :middle),
+    second: Statement(:none_are, :right, :middle),
+  }
+
+  (keys, key) = ("{keys_to_add(pair, topic)}nothing\r", "(1) students of the north side of town")
+  expect frame_after(keys, (200, 20)).text().cut_text(key) is (_, some(below))
+    and below.contains("✗")
+  expect frame_after(keys, (200, 19)).text().cut_text(key) is (above, some(_))
+    and above.contains("✗")
+    and above.count("▓ The one") == 2
+}
+
 test "the key doesn't push the verdict off a short screen" {
   topic = labeled("x".repeat(38), "x".repeat(39), "x".repeat(40))
   expect frame_after("{keys_to_add(premises, topic)}nothing\r", (80, 12)).text().contains("✓")

@@ -127,6 +127,22 @@ test "a comma after an opening not gets the answer handed back" {
   expect screen.contains("So: Not, all pirates are brave") and screen.contains("I can't read that")
 }
 
+test "an answer with several things wrong gets one reason" {
+  (typed, reason) = each(
+    ("all cooks are not the sailors", "There's no group called “cooks” here."),
+    (
+      "all sailors are not the brave people",
+      "A conclusion connects pirates and brave people, and leaves sailors out.",
+    ),
+    (
+      "all pirates are not the brave people",
+      "A “the” after the verb could mean the whole group. Say it without one.",
+    ),
+    ("Therefore: all pirates are brave", "I can't read that as a conclusion."),
+  )
+  expect prose(screen_after("{typed}\r", 2)).starts_with("{reason} What follows")
+}
+
 test "a pasted no-break space counts as a space" {
   expect screen_after("\x1b[200~all pirates are\u{a0}brave\x1b[201~\r", 2).contains("✓ It follows")
 }
@@ -266,6 +282,15 @@ test "the rings are true where two outlines cross at the widest point of one" {
   audit_puzzle(Puzzle(1), :never_empty, (160, 64))
 }
 
+test "the rings are beside the words at 71 columns, and below them at 70" {
+  beside = screen_after("", size: (71, 50)).lines()
+  expect single_spaced(beside[5]).starts_with("bakers tall people What follows")
+
+  below = screen_after("", size: (70, 50)).lines().map(line => single_spaced(line))
+  expect below[5].starts_with("What follows")
+  expect below.find("bakers tall people") is some(row) and below[row - 2].starts_with("x? At least")
+}
+
 test "a narrow screen has the rings below the words, and scrolls back for a verdict" {
   narrow = (50, 20)
   expect not screen_after("", size: narrow).contains("  singers")
@@ -389,6 +414,17 @@ test "a first statement that's handed back stays to be corrected, with the reaso
   screen = words_after("{add}{typed}\r")
   expect screen.contains("First: {typed} ─") and screen.contains(reason)
   expect screen_after("{add}{typed}\r{rub_out}\r") == screen_after(add)
+}
+
+test "a first statement with several things wrong gets one reason" {
+  (typed, reason) = each(
+    ("no A students are the pets?", "An opening “a” could be part of a name. Use a hyphen"),
+    ("all of the one percent are the pets?", "A name can't open with “one”"),
+    ("all cats are not the pets?", "A name can't contain “?”."),
+    ("all cats are not the cats", "A “the” after the verb"),
+    ("all cats are not cats", "That could mean “no cats are cats” or “some cats are not cats”."),
+  )
+  expect words_after("{add}{typed}\r").contains("─ {reason}")
 }
 
 test "an A that can't be mistaken is accepted in a first statement" {
@@ -525,6 +561,19 @@ test "those words are allowed later in a name, and in a longer word" {
   expect screen_after("{keys}no butlers are one-eyed cats\r").contains("✓")
 }
 
+test "an opening of is skipped before the verb, but not after it" {
+  added = "{add}All of noble birth are rich\rAll rich people are happy\r"
+  expect screen_after(added).contains("All noble birth are rich.")
+
+  solved = "{added}all of noble birth are happy\r"
+  expect prose(screen_after(solved))
+    .starts_with("✓ It follows that all noble birth are happy. Anyone")
+
+  screen = screen_after("{solved}some happy people are of noble birth\r")
+  expect prose(screen).starts_with("There's no group called “of noble birth” here.")
+  expect screen.contains("1 solved")
+}
+
 const a_students = "{add}All A-students are keen\rSome students are A-students\r"
 
 test "an answer that could lose its A is handed back, advising a hyphen" {
@@ -536,6 +585,17 @@ test "an answer that could lose its A is handed back, advising a hyphen" {
   solved = "{a_students}some students are keen\r"
   expect screen_after(solved).contains("✓")
   expect screen_after("{solved}{typed}\r{escape}") == screen_after(solved)
+}
+
+test "an answer's a is doubtful after no or of the, but a comma after no makes a reply" {
+  added = "{add}All A\u{2011}students are keen\rSome students are A\u{2010}students\r"
+  (typed, reply) = each(
+    ("no a student is keen", "An opening “a” could be part of a name. Use a hyphen"),
+    ("all of the A students are keen", "An opening “a” could be part of a name. Use a hyphen"),
+    ("No, a student is keen", "I can't read that as a conclusion."),
+    ("some of the \u{fb06}udents are keen", "✓ It follows that some students are keen. We know"),
+  )
+  expect prose(screen_after("{added}{typed}\r")).starts_with(reply)
 }
 
 test "the lesson's other puzzles still skip an answer's a" {
