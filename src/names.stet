@@ -46,10 +46,10 @@ pub fn Name.spellings_near(self, typed: Str) -> List<Text> {
 }
 
 fn flaw_in(text: Str) -> Flaw? {
-  plain = folded(text)
-  if qualifier_opening(plain) is some(opening) { return :opens_with_qualifier(opening) }
+  folded_text = folded(text)
+  if qualifier_opening(folded_text) is some(opening) { return :opens_with_qualifier(opening) }
 
-  words = plain.words().list()
+  words = folded_text.words().list()
   if words.first_where(word => reserved_words.has(word)) is some(word) {
     return :reserved_word(word)
   }
@@ -59,16 +59,16 @@ fn flaw_in(text: Str) -> Flaw? {
   }
 
   if text.char_count() > max_length { return :too_long }
-  if plain != "a" and words.first() is some(word) and articles.has(word) {
+  if folded_text != "a" and words.first() is some(word) and articles.has(word) {
     return :opens_with_article
   }
 
   none
 }
 
-fn qualifier_opening(plain: Str) -> Str? {
+fn qualifier_opening(folded_text: Str) -> Str? {
   qualifiers.first_where(qualifier => {
-    plain.strip_prefix(qualifier) is some(rest) and rest.get(0) is none | some(' ' | ',')
+    folded_text.strip_prefix(qualifier) is some(rest) and rest.get(0) is none | some(' ' | ',')
   })
 }
 
@@ -83,15 +83,15 @@ fn is_allowed(char: Char) -> Bool {
 pub fn is_accent(char: Char) -> Bool { unicode.category(char) is :nonspacing_mark | :spacing_mark }
 
 pub fn key_of(text: Str) -> Text {
-  plain = folded(text)
-  var words = plain.words().list()
+  folded_text = folded(text)
+  var words = folded_text.words().list()
   while words is [_, .., last] and closing_words.has(last) { _ = words.pop() }
   words.join(" ")
 }
 
 // The text with no capitals from A to Z, and only one kind of apostrophe.
 pub fn folded(text: Str) -> Text {
-  var plain = text.lower_ascii()
-  for apostrophe in other_apostrophes { plain = plain.replace(apostrophe, "'") }
-  plain
+  var folded_text = text.lower_ascii()
+  for apostrophe in other_apostrophes { folded_text = folded_text.replace(apostrophe, "'") }
+  folded_text
 }

@@ -1,8 +1,8 @@
 // Takes a typed statement apart, and reads the answer that a student typed.
-import unicode
 import ./judging { Answer }
 import ./logic { Form, Group, Statement }
 import ./names
+import ./typing { as_if_typed, bare, opens_with, without_leading, words_of }
 import ./wording { Topic }
 
 pub type Problem =
@@ -42,7 +42,7 @@ pub data Clause { form: Form?, subject: List<Text>, predicate: List<Text>, could
 
 pub fn Clause.of(words: [Text]) -> Clause? {
   (quantifier, rest) = try split_quantifier(words)
-  verb_at = try rest.find_where(word => plain(word) is "are" | "is")
+  verb_at = try rest.find_where(word => bare(word) is "are" | "is")
   after_verb = rest[verb_at + 1..]
   Clause {
     form: form_of(quantifier, opens_with(after_verb, ["not"])),
@@ -65,11 +65,11 @@ pub fn Clause.has_doubtful_a(self) -> Bool {
 }
 
 spec fn is_spelled_right(choices: [Text], group: Group, topic: Topic) -> Bool {
-  any name in choices { topic.term(group).is_called(plain(name)) }
+  any name in choices { topic.term(group).is_called(bare(name)) }
 }
 
 spec fn is_one_slip_off(choices: [Text], group: Group, topic: Topic) -> Bool {
-  any name in choices { topic.term(group).is_nearly_called(plain(name)) }
+  any name in choices { topic.term(group).is_nearly_called(bare(name)) }
 }
 
 spec fn is_reported(choices: [Text], group: Group, corrections: [Correction]) -> Bool {
@@ -89,7 +89,7 @@ pub fn read_answer(typed: Str, topic: Topic) -> Reading {
   }
 
   words = answer_words(typed)
-  if ways_to_say_nothing.has(plain(words.join(" "))) and not is_reply(words) {
+  if ways_to_say_nothing.has(bare(words.join(" "))) and not is_reply(words) {
     return Reading { answer: :nothing }
   }
 
@@ -124,9 +124,7 @@ pub proof fn pasted_answer_reads_as_typed(pasted: Str, typed: Str, topic: Topic)
 
 // Beside a name such as "A-students", no "a" that opens a longer name is plainly an article.
 fn could_lose_a(clause: Clause, topic: Topic) -> Bool {
-  if not Group.all.any(group => plain(topic.term(group).plural()).starts_with("a-")) {
-    return false
-  }
+  if not Group.all.any(group => bare(topic.term(group).plural()).starts_with("a-")) { return false }
 
   subject = if is_read_whole(clause.subject, topic) {
     clause.subject[..]
@@ -142,7 +140,7 @@ fn could_lose_a(clause: Clause, topic: Topic) -> Bool {
 // Whether all of a subject's words are taken for its name, as in "some of a kind are rare" if
 // there's a group called "of a kind".
 fn is_read_whole(subject: [Text], topic: Topic) -> Bool {
-  whole = plain(subject.join(" "))
+  whole = bare(subject.join(" "))
   if subject_group(subject, topic) is some(group) { return topic.term(group).is_called(whole) }
   Group.all.any(group => topic.term(group).is_nearly_called(whole))
 }
@@ -181,7 +179,7 @@ fn group_meant(choices: [Text], topic: Topic, edit corrections: List<Correction>
   if group_called(choices, topic) is some(group) { return group }
 
   near = Group.all.filter_map(group => {
-    typed = try choices.first_where(name => topic.term(group).is_nearly_called(plain(name)))
+    typed = try choices.first_where(name => topic.term(group).is_nearly_called(bare(name)))
     Correction { typed, group }
   })
 
@@ -196,7 +194,7 @@ fn group_meant(choices: [Text], topic: Topic, edit corrections: List<Correction>
 
 fn group_called(choices: [Text], topic: Topic) -> Group? {
   for name in choices {
-    wanted = plain(name)
+    wanted = bare(name)
     if Group.all.first_where(group => topic.term(group).is_called(wanted)) is some(group) {
       return group
     }
@@ -206,7 +204,7 @@ fn group_called(choices: [Text], topic: Topic) -> Group? {
 }
 
 fn unreadable(name: Str) -> Problem {
-  if name.is_empty() { :not_a_statement } else { :unknown_group(plain(name)) }
+  if name.is_empty() { :not_a_statement } else { :unknown_group(bare(name)) }
 }
 
 table form_of(quantifier: Quantifier, is_negated: Bool) -> Form? {
@@ -224,56 +222,13 @@ fn answer_words(typed: Str) -> List<Text> { without_leading(words_of(typed), con
 
 // The opening "so" or "therefore", if there is one.
 pub fn conclusion_marker(words: [Text]) -> Str? {
-  opening = plain(try words.first())
+  opening = bare(try words.first())
   conclusion_markers.first_where(marker => marker == opening.trim_suffix(":"))
 }
 
-// The words, without a closing full stop. A comma stays on the word before it.
-pub fn words_of(typed: Str) -> List<Text> {
-  spaced = as_if_typed(typed).replace(",", " , ")
-  var words = List<Text>()
-  for word in spaced.trim().trim_suffix(".").trim_suffix("!").words() {
-    match names.folded(word) {
-      "," => if edit words.last() is some(last) { last.add(",") }
-      "aren't" => words.extend(["are", "not"])
-      "isn't" => words.extend(["is", "not"])
-      "n't" => words.push("not")
-      else => words.push(word)
-    }
-  }
-
-  words
-}
-
-// Accents are joined to their letters last, since one may follow a ligature.
-pub fn as_if_typed(pasted: Str) -> Text {
-  var text = ""
-  for char in pasted.chars {
-    if keys_for(char) is some(keys) { text.add(keys) } else { text.push_char(char) }
-  }
-
-  unicode.nfc(text)
-}
-
-// The no-break spaces, hyphens and ligatures that come with text from a document.
-table keys_for(char: Char) -> Str? {
-  '\u{a0}' or '\u{2007}' or '\u{202f}' => " "
-  '\u{2010}' or '\u{2011}'             => "-"
-  '\u{fb00}'                           => "ff"
-  '\u{fb01}'                           => "fi"
-  '\u{fb02}'                           => "fl"
-  '\u{fb03}'                           => "ffi"
-  '\u{fb04}'                           => "ffl"
-  '\u{fb05}' or '\u{fb06}'             => "st"
-  else                                 => none
-}
-
-// The text as it's compared, with no capitals or commas.
-fn plain(text: Str) -> Text { names.folded(text).replace(",", "") }
-
 fn split_quantifier(words: [Text]) -> (Quantifier, [Text])? {
   if is_reply(words) { return none }
-  match words.first_items(2).map(word => plain(word)) {
+  match words.first_items(2).map(word => bare(word)) {
     ["all" | "every", ..] => (:all_of, words[1..])
     ["not", "all" | "every"] => (:not_all_of, words[2..])
     ["some", ..] => (:some_of, words[1..])
@@ -289,7 +244,7 @@ fn is_reply(words: [Text]) -> Bool {
 
 // As in "No a baker is tall", which could be a reply without its comma.
 fn has_article_after_no(words: [Text]) -> Bool {
-  match words.first_items(3).map(word => plain(word)) {
+  match words.first_items(3).map(word => bare(word)) {
     ["no" | "none", "a", "are" | "is"] => false
     ["no" | "none", second, ..] => names.articles.has(second)
     else => false
@@ -304,12 +259,3 @@ fn name_in(words: [Text]) -> Text {
 }
 
 fn has_opening_a(words: [Text]) -> Bool { words.size > 1 and opens_with(words, ["a"]) }
-
-fn opens_with(words: [Text], choices: [Str]) -> Bool {
-  words.first() is some(word) and choices.has(plain(word))
-}
-
-// Drops the first word if it's one of `choices`.
-fn without_leading(words: [Text], choices: [Str]) -> [Text] {
-  if opens_with(words, choices) { words[1..] } else { words }
-}

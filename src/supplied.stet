@@ -3,6 +3,7 @@ import ./course { Puzzle, PuzzleNumber }
 import ./logic { Form, Group, Premises, Statement }
 import ./names { Flaw, Name }
 import ./reading { Clause }
+import ./typing
 import ./wording { Topic }
 
 // A statement in its writer's names, before its groups have been given rings.
@@ -25,7 +26,7 @@ pub type Fault =
   | mistakable(Text, Text)
 
 pub fn read_sentence(typed: Str) -> Sentence {
-  words = reading.words_of(typed)
+  words = typing.words_of(typed)
   if reading.conclusion_marker(words) is some(marker) { fail Fault.marks_a_conclusion(marker) }
 
   clause = Clause.of(words) else fail Fault.not_a_statement
@@ -41,7 +42,7 @@ pub fn read_sentence(typed: Str) -> Sentence {
 
 // Pasted characters change neither what's read nor the fault.
 pub proof fn pasted_statement_reads_as_typed(pasted: Str, typed: Str) {
-  require reading.as_if_typed(pasted) == reading.as_if_typed(typed)
+  require typing.as_if_typed(pasted) == typing.as_if_typed(typed)
 
   claim if read_sentence(typed) returns one { read_sentence(pasted) returns other and one == other }
   claim if read_sentence(typed) fails one and read_sentence(pasted) fails other { one == other }
