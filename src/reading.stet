@@ -1,7 +1,7 @@
 // Takes a typed statement apart, and reads the answer that a student typed.
 import ./judging { Answer }
 import ./logic { Form, Group, Statement }
-import ./names
+import ./openings { Subject, is_reply, name_in }
 import ./typing { as_if_typed, bare, opens_with, without_leading, words_of }
 import ./wording { Topic }
 
@@ -34,11 +34,9 @@ const ways_to_say_nothing = [
   "no conclusion",
 ]
 
-const conclusion_markers = ["so", "therefore"]
-
 // A statement that's been taken apart, before anything is made of its names. Each word is as it was
 // typed, with any comma that follows it. The form is none if it has two meanings.
-pub data Clause { form: Form?, subject: List<Text>, predicate: List<Text>, could_be_reply: Bool }
+pub data Clause { form: Form?, subject: Subject, predicate: [Text], could_be_reply: Bool }
 
 pub fn Clause.of(words: [Text]) -> Clause? {
   (quantifier, rest) = try split_quantifier(words)
@@ -46,23 +44,17 @@ pub fn Clause.of(words: [Text]) -> Clause? {
   after_verb = rest[verb_at + 1..]
   Clause {
     form: form_of(quantifier, opens_with(after_verb, ["not"])),
-    subject: rest[..verb_at],
+    subject: Subject(rest[..verb_at]),
     predicate: without_leading(after_verb, ["not"]),
-    could_be_reply: has_article_after_no(words),
+    could_be_reply: openings.could_be_reply(words),
   }
 }
 
-pub fn Clause.subject_name(self) -> Text { name_in(without_leading(@subject, ["of"])) }
+pub fn Clause.subject_name(self) -> Text { name_in(@subject.without_of) }
 
 pub fn Clause.predicate_name(self) -> Text { name_in(@predicate) }
 
 pub fn Clause.has_the_after_the_verb(self) -> Bool { opens_with(@predicate, ["the"]) }
-
-// As in "all A students are keen". Only a small "a" after the verb is plainly an article.
-pub fn Clause.has_doubtful_a(self) -> Bool {
-  has_opening_a(without_leading(@subject, ["of"]))
-    or (@predicate.size > 1 and @predicate[0].trim_chars(",") == "A")
-}
 
 spec fn is_spelled_right(choices: [Text], group: Group, topic: Topic) -> Bool {
   any name in choices { topic.term(group).is_called(bare(name)) }
@@ -94,7 +86,11 @@ pub fn read_answer(typed: Str, topic: Topic) -> Reading {
   }
 
   clause = Clause.of(words) else fail Problem.not_a_statement
-  if could_lose_a(clause, topic) { fail Problem.doubtful_a }
+  if openings.has_hyphenated_a(topic)
+      and openings.answer_has_doubtful_a(name_words(clause.subject, topic), clause.predicate) {
+    fail Problem.doubtful_a
+  }
+
   if clause.could_be_reply { fail Problem.not_a_statement }
 
   var corrections = List<Correction>()
@@ -122,37 +118,36 @@ pub proof fn pasted_answer_reads_as_typed(pasted: Str, typed: Str, topic: Topic)
   }
 }
 
-// Beside a name such as "A-students", no "a" that opens a longer name is plainly an article.
-fn could_lose_a(clause: Clause, topic: Topic) -> Bool {
-  if not Group.all.any(group => bare(topic.term(group).plural()).starts_with("a-")) { return false }
-
-  subject = if is_read_whole(clause.subject, topic) {
-    clause.subject[..]
-  } else {
-    without_leading(clause.subject, ["of"])
+fn answer_words(typed: Str) -> List<Text> {
+  words = words_of(typed)
+  if openings.conclusion_marker(words) is some(marker) and not marker.has_colon {
+    return words[1..]
   }
 
-  [subject, clause.predicate[..]].any(words => {
-    has_opening_a(words) or has_opening_a(without_leading(words, names.articles))
-  })
+  words
 }
 
-// Whether all of a subject's words are taken for its name, as in "some of a kind are rare" if
-// there's a group called "of a kind".
-fn is_read_whole(subject: [Text], topic: Topic) -> Bool {
-  whole = bare(subject.join(" "))
-  if subject_group(subject, topic) is some(group) { return topic.term(group).is_called(whole) }
-  Group.all.any(group => topic.term(group).is_nearly_called(whole))
+// The words that are taken for the subject's name. In "some of a kind are rare", that's all of them
+// if there's a group called "of a kind".
+fn name_words(subject: Subject, topic: Topic) -> [Text] {
+  whole = bare(subject.whole.join(" "))
+  is_read_whole = if subject_group(subject, topic) is some(group) {
+    topic.term(group).is_called(whole)
+  } else {
+    Group.all.any(group => topic.term(group).is_nearly_called(whole))
+  }
+
+  if is_read_whole { subject.whole } else { subject.without_of }
 }
 
 // This forgives no slip.
-pub fn subject_group(words: [Text], topic: Topic) -> Group? {
-  group_called(subject_names(words), topic)
+pub fn subject_group(subject: Subject, topic: Topic) -> Group? {
+  group_called(subject_names(subject), topic)
 }
 
-// An opening "of" is skipped, unless it's part of a name such as "of royal blood".
-fn subject_names(words: [Text]) -> List<Text> {
-  [name_in(without_leading(words, ["of"])), name_in(words)]
+// In the order that they're tried.
+fn subject_names(subject: Subject) -> List<Text> {
+  [name_in(subject.without_of), name_in(subject.whole)]
 }
 
 // `choices` are the ways to read one name. A slip is forgiven only if none of them is spelled
@@ -218,14 +213,6 @@ table form_of(quantifier: Quantifier, is_negated: Bool) -> Form? {
   :none_of    | true  => :all_are
 }
 
-fn answer_words(typed: Str) -> List<Text> { without_leading(words_of(typed), conclusion_markers) }
-
-// The opening "so" or "therefore", if there is one.
-pub fn conclusion_marker(words: [Text]) -> Str? {
-  opening = bare(try words.first())
-  conclusion_markers.first_where(marker => marker == opening.trim_suffix(":"))
-}
-
 fn split_quantifier(words: [Text]) -> (Quantifier, [Text])? {
   if is_reply(words) { return none }
   match words.first_items(2).map(word => bare(word)) {
@@ -236,26 +223,3 @@ fn split_quantifier(words: [Text]) -> (Quantifier, [Text])? {
     else => none
   }
 }
-
-// As in "No, bakers are tall". To read that as "no bakers" would reverse what the student meant.
-fn is_reply(words: [Text]) -> Bool {
-  opens_with(words, ["no", "none", "not"]) and words[0].ends_with(",")
-}
-
-// As in "No a baker is tall", which could be a reply without its comma.
-fn has_article_after_no(words: [Text]) -> Bool {
-  match words.first_items(3).map(word => bare(word)) {
-    ["no" | "none", "a", "are" | "is"] => false
-    ["no" | "none", second, ..] => names.articles.has(second)
-    else => false
-  }
-}
-
-// An opening article is skipped, but "A" by itself is a name.
-fn name_in(words: [Text]) -> Text {
-  is_just_a = words.size == 1 and opens_with(words, ["a"])
-  kept = if is_just_a { words } else { without_leading(words, names.articles) }
-  kept.join(" ").trim_chars(",")
-}
-
-fn has_opening_a(words: [Text]) -> Bool { words.size > 1 and opens_with(words, ["a"]) }

@@ -2,6 +2,7 @@
 import ./course { Puzzle, PuzzleNumber }
 import ./logic { Form, Group, Premises, Statement }
 import ./names { Flaw, Name }
+import ./openings { Subject }
 import ./reading { Clause }
 import ./typing
 import ./wording { Topic }
@@ -27,10 +28,15 @@ pub type Fault =
 
 pub fn read_sentence(typed: Str) -> Sentence {
   words = typing.words_of(typed)
-  if reading.conclusion_marker(words) is some(marker) { fail Fault.marks_a_conclusion(marker) }
+  if openings.conclusion_marker(words) is some(marker) {
+    fail Fault.marks_a_conclusion(marker.word)
+  }
 
   clause = Clause.of(words) else fail Fault.not_a_statement
-  if clause.has_doubtful_a() { fail Fault.doubtful_a }
+  if openings.statement_has_doubtful_a(clause.subject.without_of, clause.predicate) {
+    fail Fault.doubtful_a
+  }
+
   if clause.could_be_reply { fail Fault.not_a_statement }
 
   subject = read_name(clause.subject_name())
@@ -135,7 +141,7 @@ fn Sentence.placed(self, middle: Name, outer: Group) -> Statement {
 fn mix_up(topic: Topic) -> Fault? {
   for group in Group.all {
     name = topic.term(group).plural()
-    heard = reading.subject_group(name.words().map(word => Text(word)), topic)
+    heard = reading.subject_group(Subject(name.words().map(word => Text(word))), topic)
     if heard is some(other) and other != group {
       return :mistakable(name, topic.term(other).plural())
     }
