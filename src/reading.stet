@@ -1,8 +1,9 @@
-// Takes a typed statement apart, and reads the answer that a student typed.
+// Reads the answer that a student typed.
+import ./clauses { Clause }
 import ./judging { Answer }
-import ./logic { Form, Group, Statement }
-import ./openings { Subject, is_reply, name_in }
-import ./typing { as_if_typed, bare, opens_with, without_leading, words_of }
+import ./logic { Group, Statement }
+import ./openings { Subject, name_in }
+import ./typing { as_if_typed, bare, words_of }
 import ./wording { Topic }
 
 pub type Problem =
@@ -24,8 +25,6 @@ pub data Correction { typed: Text, group: Group }
 
 pub data Reading { answer: Answer, corrections: List<Correction> = [] }
 
-type Quantifier = all_of | not_all_of | some_of | none_of
-
 const ways_to_say_nothing = [
   "nothing",
   "nothing follows",
@@ -33,28 +32,6 @@ const ways_to_say_nothing = [
   "nothing connects the outer groups",
   "no conclusion",
 ]
-
-// A statement that's been taken apart, before anything is made of its names. Each word is as it was
-// typed, with any comma that follows it. The form is none if it has two meanings.
-pub data Clause { form: Form?, subject: Subject, predicate: [Text], could_be_reply: Bool }
-
-pub fn Clause.of(words: [Text]) -> Clause? {
-  (quantifier, rest) = try split_quantifier(words)
-  verb_at = try rest.find_where(word => bare(word) is "are" | "is")
-  after_verb = rest[verb_at + 1..]
-  Clause {
-    form: form_of(quantifier, opens_with(after_verb, ["not"])),
-    subject: Subject(rest[..verb_at]),
-    predicate: without_leading(after_verb, ["not"]),
-    could_be_reply: openings.could_be_reply(words),
-  }
-}
-
-pub fn Clause.subject_name(self) -> Text { name_in(@subject.without_of) }
-
-pub fn Clause.predicate_name(self) -> Text { name_in(@predicate) }
-
-pub fn Clause.has_the_after_the_verb(self) -> Bool { opens_with(@predicate, ["the"]) }
 
 spec fn is_spelled_right(choices: [Text], group: Group, topic: Topic) -> Bool {
   any name in choices { topic.term(group).is_called(bare(name)) }
@@ -81,7 +58,7 @@ pub fn read_answer(typed: Str, topic: Topic) -> Reading {
   }
 
   words = answer_words(typed)
-  if ways_to_say_nothing.has(bare(words.join(" "))) and not is_reply(words) {
+  if ways_to_say_nothing.has(bare(words.join(" "))) and not openings.is_reply(words) {
     return Reading { answer: :nothing }
   }
 
@@ -200,26 +177,4 @@ fn group_called(choices: [Text], topic: Topic) -> Group? {
 
 fn unreadable(name: Str) -> Problem {
   if name.is_empty() { :not_a_statement } else { :unknown_group(bare(name)) }
-}
-
-table form_of(quantifier: Quantifier, is_negated: Bool) -> Form? {
-  :all_of     | false => :all_are
-  :all_of     | true  => none
-  :not_all_of | false => :some_are_not
-  :not_all_of | true  => :some_are
-  :some_of    | false => :some_are
-  :some_of    | true  => :some_are_not
-  :none_of    | false => :none_are
-  :none_of    | true  => :all_are
-}
-
-fn split_quantifier(words: [Text]) -> (Quantifier, [Text])? {
-  if is_reply(words) { return none }
-  match words.first_items(2).map(word => bare(word)) {
-    ["all" | "every", ..] => (:all_of, words[1..])
-    ["not", "all" | "every"] => (:not_all_of, words[2..])
-    ["some", ..] => (:some_of, words[1..])
-    ["no" | "none", ..] => (:none_of, words[1..])
-    else => none
-  }
 }

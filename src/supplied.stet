@@ -1,9 +1,10 @@
 // Makes a puzzle from two statements that a student or a teacher wrote.
+import ./clauses { Clause }
 import ./course { Puzzle, PuzzleNumber }
 import ./logic { Form, Group, Premises, Statement }
 import ./names { Flaw, Name }
 import ./openings { Subject }
-import ./reading { Clause }
+import ./reading
 import ./typing
 import ./wording { Topic }
 
