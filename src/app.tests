@@ -4,6 +4,7 @@ import extra/tui { Frame }
 import ./audit
 import ./course { BuiltInNumber, built_in_count }
 import ./english { Opening, Verb, Wording }
+import ./keyboard
 import ./logic { Group }
 import ./view
 import ./wording { phrase }
@@ -93,7 +94,7 @@ fn Lesson.play(edit self, move: Move) -> Text {
     }
     :rub_out => {
       @is_rubbed_out = true
-      "\x15"
+      keyboard.rub_out
     }
     :enter => {
       if @has_solved(@number) and not @is_unclear { @go_to(@number % @total() + 1) }
@@ -102,7 +103,7 @@ fn Lesson.play(edit self, move: Move) -> Text {
     }
     :escape => {
       @is_unclear = false
-      "\x1b"
+      keyboard.escape
     }
     :switch => {
       @emptiness = if @emptiness is :never_empty { :may_be_empty } else { :never_empty }
@@ -110,25 +111,26 @@ fn Lesson.play(edit self, move: Move) -> Text {
     }
     :turn(:forward) => {
       @go_to(@number % @total() + 1)
-      "\x0e"
+      keyboard.next
     }
     :turn(:back) => {
       @go_to(if @number == 1 { @total() } else { @number - 1 })
-      "\x10"
+      keyboard.previous
     }
     :browse(step) => {
       @browsed = (@browsed + if step is :forward { 1 } else { 7 }) % 8
-      if step is :forward { "\x1b[B" } else { "\x1b[A" }
+      if step is :forward { keyboard.down } else { keyboard.up }
     }
     :add(shape) => {
       @added.push(shape)
       @go_to(@total())
-      english.keys_to_add(Puzzle(shape).premises, own_topic)
+      keyboard.keys_to_add(Puzzle(shape).premises, own_topic)
     }
     :give_up(after_one, step) => {
       @is_unclear = false
-      typed = "\x0f{if after_one { "all A are B\r" } else { "" }}nothing\r"
-      typed + if step is some(way) { @play(:turn(way)) } else { "\x1b\x1b" }
+      typed = "{keyboard.add}{if after_one { "all A are B\r" } else { "" }}nothing\r"
+      typed
+        + if step is some(way) { @play(:turn(way)) } else { "{keyboard.escape}{keyboard.escape}" }
     }
   }
 }
@@ -142,7 +144,7 @@ fn Lesson.enter(edit self, text: Str, meant: Answer?) -> Text {
     @browsed = 0
   }
 
-  "\x15{text}\r"
+  "{keyboard.rub_out}{text}\r"
 }
 
 fn Lesson.go_to(edit self, number: PuzzleNumber) {

@@ -1,7 +1,7 @@
 // The ways that a student may word a statement, and what each means. This builds sentences and
 // never takes one apart, so it has nothing in common with the program's reader.
 import ./judging { Answer }
-import ./logic { Group, Premises, Region, Statement }
+import ./logic { Group, Region, Statement }
 import ./model
 import ./names { Name }
 import ./reading { Reading }
@@ -187,9 +187,4 @@ pub fn opposites(text: Str) -> List<Text> {
 // Groups with names that were supplied.
 pub fn labeled(left: Str, middle: Str, right: Str) -> Topic {
   Topic { left: :label(Name(left)), middle: :label(Name(middle)), right: :label(Name(right)) }
-}
-
-// The keys that type in a puzzle.
-pub fn keys_to_add(premises: Premises, topic: Topic) -> Text {
-  "\x0f{topic.say(premises.first)}\r{topic.say(premises.second)}\r"
 }

@@ -3,6 +3,7 @@ import sockets { FakeSignals }
 import system { FakeDisk, FakeEnv, FakeLog, FakeStdin, FakeStdout }
 import unix { FakeTerminal }
 import extra/tui
+import ./keyboard { add, interrupt, lone_escape, quit }
 
 with Env = FakeEnv.new(),
   Fs, Disk, FileInfo, FileControl = FakeDisk.new(),
@@ -16,7 +17,7 @@ test "Ctrl-Q quits, and the terminal is put back" {
   // If the key were lost, the program would rightly keep running.
   run_as_written()
   Stdin.after(1s, "\t")
-  Stdin.after(2s, "\x11")
+  Stdin.after(2s, quit)
   expect main() == 0 and Terminal.mode is :normal
   expect Stdout.out.contains("All bakers are singers.")
 }
@@ -24,7 +25,7 @@ test "Ctrl-Q quits, and the terminal is put back" {
 test "options choose the first puzzle and the setting" {
   run_as_written()
   Env.arguments = ["--puzzle", "6", "--never-empty"]
-  Stdin.after(1s, "\x11")
+  Stdin.after(1s, quit)
   expect main() == 0
   expect Stdout.out.contains("All giants are shy.") and Stdout.out.contains("NEVER")
 }
@@ -36,7 +37,7 @@ test "a puzzle that doesn't exist is refused" {
 
 test "Ctrl-C isn't a success" {
   run_as_written()
-  Stdin.after(1s, "\x03")
+  Stdin.after(1s, interrupt)
   expect main() == 130
 }
 
@@ -74,7 +75,7 @@ fn screen_after(
 ) -> Text {
   run_as_written()
   Stdin.after(1s, keys)
-  Stdin.after(2s, "\x11")
+  Stdin.after(2s, quit)
   expect run_with_sheet(contents, puzzle, is_never_empty) == 0
     and Fs.files["sheet.txt"] == contents.bytes
 
@@ -90,7 +91,7 @@ test "a sheet's puzzles take the place of the 64" {
     (" ", "Puzzle 2/2, 0 solved"),
     ("some poets are not sad\r", "✓ It follows that some poets are not sad."),
     (both, "Puzzle 1/2, 2 solved"),
-    ("{both}\x0fall A are B\rall B are C\r", "Puzzle 3/3, 2 solved"),
+    ("{both}{add}all A are B\rall B are C\r", "Puzzle 3/3, 2 solved"),
   )
   expect screen_after(keys).contains(expected)
 }
@@ -108,8 +109,8 @@ test "moving on from a sheet's only puzzle keeps its verdict, but ends its remar
 
 test "a pasted hyphen counts as the keyboard's, in a sheet, a statement or an answer" {
   happy = "✓ It follows that all non-smokers are"
-  two_groups = "\x0fAll runners are non\u{2011}smokers\rSome non-smokers are runners\r"
-  opened = "{two_groups}\x1b[27uAll non-smokers are fit\r"  // Esc clears the line.
+  two_groups = "{add}All runners are non\u{2011}smokers\rSome non-smokers are runners\r"
+  opened = "{two_groups}{lone_escape}All non-smokers are fit\r"  // Esc clears the line.
   (keys, expected): (Text, Text) = each(
     ("all non-smokers are happy\r", happy),
     ("all non\u{2010}smokers are happy\r", happy),
@@ -140,14 +141,14 @@ test "a sheet with an opening A in a name is refused, advising a hyphen" {
 }
 
 test "a sheet that says none but is refused" {
-  Stdin.after(1s, "\x11")
+  Stdin.after(1s, quit)
   expect run_with_sheet("Some voters are not adults. NONE BUT members are voters.") == 1
   expect printed_errors().starts_with("rings: line 1: Second statement: ")
   expect printed_errors().contains("“but”") and Stdout.out.is_empty()
 }
 
 test "a line with therefore or so gets a sheet refused" {
-  Stdin.after(1s, "\x11")
+  Stdin.after(1s, quit)
   contents = """
     All men are mortal; therefore all Greeks are men
     All men are mortal. All Greeks are men.
@@ -174,7 +175,7 @@ test "a sheet that can't be read is refused" {
 
 test "a sheet may have 1 MB, and no more" {
   run_as_written()
-  Stdin.after(1s, "\x11")
+  Stdin.after(1s, quit)
   largest = week_3.pad_end(1_048_576, '#')
   expect run_with_sheet("{largest}#") == 1 and printed_errors().contains("over 1 MB")
   expect run_with_sheet(largest) == 0

@@ -2,7 +2,8 @@
 import extra/term_ui as ui
 import extra/tui { Color }
 import ./app { App }
-import ./english { keys_to_add, labeled }
+import ./english { labeled }
+import ./keyboard { add, keys_to_add }
 import ./logic { Premises, Statement }
 import ./view
 
@@ -55,7 +56,7 @@ fn check_matched(groups: [Text]) {
 }
 
 test "names that begin and end alike are cut to the words that differ" {
-  typed = "\x0fAll students of the north side of town are rowers\rNo students of the south side of town are rowers\r"
+  typed = "{add}All students of the north side of town are rowers\rNo students of the south side of town are rowers\r"
   frame = frame_after(typed)
   expect titles_in(frame) == ["…of the north…", "rowers", "…of the south…"]
   expect frame.text().lines()[5].starts_with("  …of the north…    …of the south…")

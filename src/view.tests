@@ -2,21 +2,13 @@
 import unicode
 import ./audit
 import ./course { built_in_count }
-import ./english { keys_to_add, labeled }
+import ./english { labeled }
 import ./judging
+import ./keyboard {
+  add, backspace, down, escape, f1, home, keys_to_add, next, page_down, paste, previous, rub_out,
+  up,
+}
 import ./model
-
-const up = "\x1b[A"
-const down = "\x1b[B"
-const page_down = "\x1b[6~"
-const home = "\x1b[H"
-const f1 = "\x1bOP"
-const next = "\x0e"
-const previous = "\x10"
-const add = "\x0f"
-const backspace = "\x7f"
-const rub_out = "\x15"
-const escape = "\x1b"
 
 // Returns the text on the screen after these keys are typed.
 fn screen_after(keys: Str, puzzle: course.BuiltInNumber = 1, size: (Int, Int) = (80, 24)) -> Text {
@@ -144,7 +136,7 @@ test "an answer with several things wrong gets one reason" {
 }
 
 test "a pasted no-break space counts as a space" {
-  expect screen_after("\x1b[200~all pirates are\u{a0}brave\x1b[201~\r", 2).contains("✓ It follows")
+  expect screen_after(paste("all pirates are\u{a0}brave") + "\r", 2).contains("✓ It follows")
 }
 
 test "a valid conclusion is accepted, and a mistaken nothing is told what follows" {
@@ -658,20 +650,20 @@ test "therefore gets a statement handed back, but may open an answer" {
   expect screen_after("Therefore, all pirates are brave\r", 2).contains("✓")
 }
 
-table Action | keys: Str {
-  switch     | "\t"
-  enter      | "\r"
-  give_up    | "nothing\r"
-  conclude   | "some knights are shy\r"
-  mistype    | "sóme"
-  clear      | escape
-  go_on      | next
-  go_back    | previous
-  browse     | down
-  scroll     | page_down
-  ask        | "?"
-  start_own  | add
-  state      | "all knights are giants\r"
+table Action  | keys: Str {
+  switch      | "\t"
+  enter       | "\r"
+  say_nothing | "nothing\r"
+  conclude    | "some knights are shy\r"
+  mistype     | "sóme"
+  clear       | escape
+  go_on       | next
+  go_back     | previous
+  browse      | down
+  scroll      | page_down
+  ask         | "?"
+  start_own   | add
+  state       | "all knights are giants\r"
 }
 
 test "whatever is pressed, the setting is shown, and only Tab changes it" (actions: List<Action>) {

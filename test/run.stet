@@ -7,6 +7,10 @@ import net
 import tasks
 import extra/tui
 
+// A script can't import src/keyboard.tests.
+const add = "\x0f"   // Ctrl-O
+const quit = "\x11"  // Ctrl-Q
+
 // Plays the program's output on `screen`, which is a terminal emulator, until that shows `text`.
 fn wait_for(terminal: net.Conn, edit screen: tui.Pane, text: Str) {
   while not screen.frame(0).text().contains(text) {
@@ -34,7 +38,7 @@ fn play(program: exec.Command, steps: [(Str, Str)]) {
     wait_for(terminal, edit screen, text)
   }
 
-  terminal.add("\x11".bytes)
+  terminal.add(quit.bytes)
 
   // Read to the end, since it can't end while the terminal's buffer is full.
   while tasks.limit_waits(10s, () => terminal.next()) is not none {}
@@ -53,7 +57,7 @@ fn main() {
   io.save("largest.txt", "no A is B;no B is C\n".repeat(52_428))
   play("{program} --sheet largest.txt --puzzle 52428", [
     ("nothing\r", "Puzzle 52428/52428, 1 solved"),
-    ("\x0fAll whales are mammals\rNo fish are mammals\r", "Puzzle 52429/52429, 1 solved"),
+    ("{add}All whales are mammals\rNo fish are mammals\r", "Puzzle 52429/52429, 1 solved"),
   ])
 
   // This took time in proportion to the square of its length.
