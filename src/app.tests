@@ -1,12 +1,11 @@
 // Plays generated lessons through the keyboard, beside a plain record of what the student did.
-import extra/term_ui as ui
 import extra/tui { Frame }
 import ./audit
 import ./course { BuiltInNumber, built_in_count }
 import ./english { Opening, Verb, Wording }
 import ./keyboard
 import ./logic { Group }
-import ./view
+import ./tutor { Tutor }
 import ./wording { phrase }
 
 type Move =
@@ -163,16 +162,13 @@ fn Lesson.check(self, frame: Frame) {
 }
 
 fn play_lesson(number: BuiltInNumber, emptiness: Emptiness, moves: [Move]) -> App {
-  var app = App(number, emptiness), lesson = Lesson { number, emptiness }
-  var session = ui.Session.new((80, 24))
+  var tutor = Tutor(number, emptiness), lesson = Lesson { number, emptiness }
   for move in moves {
-    session.send_keys(lesson.play(move), uses_alt: false)
-    lesson.check(session.render((edit provider) => with ui.View = edit provider {
-      view.show(edit app)
-    }))
+    keys = lesson.play(move)
+    lesson.check(tutor.press(keys))
   }
 
-  app
+  tutor.app
 }
 
 test "the screen always shows the latest answer, judged under the current setting" (

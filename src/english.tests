@@ -7,6 +7,13 @@ import ./names { Name }
 import ./reading { Reading }
 import ./wording { Term, Topic }
 
+// The groups that most examples are about.
+pub const bakers = Topic {
+  left: :noun("baker"),
+  middle: :noun("singer"),
+  right: :adjective("tall"),
+}
+
 pub type Amount = all_of | not_all_of | some_of | none_of
 
 pub table Opening | words: Str       | amount: Amount {

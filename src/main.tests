@@ -67,7 +67,7 @@ fn printed_errors() -> Text {
 }
 
 // What's on the screen just before Ctrl-Q, when these keys are typed at one of a sheet's puzzles.
-fn screen_after(
+fn sheet_screen_after(
   keys: Str,
   contents: Str = week_3,
   puzzle: Int = 2,
@@ -93,14 +93,14 @@ test "a sheet's puzzles take the place of the 64" {
     (both, "Puzzle 1/2, 2 solved"),
     ("{both}{add}all A are B\rall B are C\r", "Puzzle 3/3, 2 solved"),
   )
-  expect screen_after(keys).contains(expected)
+  expect sheet_screen_after(keys).contains(expected)
 }
 
 test "moving on from a sheet's only puzzle keeps its verdict, but ends its remark" {
   (keys, solved, sign, has_remark) =
     each(("", 1, "✓", true), ("\r", 1, "✓", false), ("\r\t", 0, "✗", false))
   contents = "All men are mortal. All Greeks are men."
-  screen = screen_after("some Greks are mortal\r{keys}", contents, 1, is_never_empty: true)
+  screen = sheet_screen_after("some Greks are mortal\r{keys}", contents, 1, is_never_empty: true)
   expect screen.contains("Puzzle 1/1, {solved} solved")
   expect screen.contains(sign)
   expect screen.contains("You'd be wrong if groups could be empty.") == (solved == 1)
@@ -118,7 +118,7 @@ test "a pasted hyphen counts as the keyboard's, in a sheet, a statement or an an
     (opened, "Puzzle 2/2, 0 solved"),
     ("{opened}all runners are fit\r", "Puzzle 2/2, 1 solved"),
   )
-  screen = screen_after(keys, "All non\u{2011}smokers are fit. All fit people are happy.", 1)
+  screen = sheet_screen_after(keys, "All non\u{2011}smokers are fit. All fit people are happy.", 1)
   expect screen.contains(expected) and not screen.contains("I read “")
 }
 

@@ -1,22 +1,20 @@
 import ./course { Puzzle, BuiltInNumber }
-import ./english { Wording, labeled, misspellings, uncorrected }
+import ./english { Wording, bakers, labeled, misspellings, uncorrected }
 import ./feedback
 import ./logic { conclusions }
 import ./supplied
 
-const topic = Topic { left: :noun("baker"), middle: :noun("singer"), right: :adjective("tall") }
-
 // How the tutor would say back what it understood.
 fn heard(typed: Str) -> Text {
-  match read_answer(typed, topic).answer {
-    :conclusion(statement) => topic.say(statement)
+  match read_answer(typed, bakers).answer {
+    :conclusion(statement) => bakers.say(statement)
     :nothing => "nothing"
   }
 }
 
 test "each conclusion is read as it's said" {
   for conclusion in conclusions {
-    expect read_answer(topic.say(conclusion), topic) == uncorrected(conclusion)
+    expect read_answer(bakers.say(conclusion), bakers) == uncorrected(conclusion)
   }
 }
 
@@ -110,7 +108,7 @@ fn check_reading(typed: Str, meant: Wording, groups: Topic) {
 }
 
 test "each opening and verb is read as it's meant" {
-  for meant in english.plain_wordings() { check_reading(meant.text(topic), meant, topic) }
+  for meant in english.plain_wordings() { check_reading(meant.text(bakers), meant, bakers) }
 }
 
 test "each conclusion is read as it's said, even if a name looks like part of the wording" {
@@ -310,11 +308,11 @@ fn slips_of(text: Str) -> List<Text> {
 }
 
 fn clear_answers() -> List<Text> {
-  english.plain_wordings().map(wording => wording.text(topic))
+  english.plain_wordings().map(wording => wording.text(bakers))
     + ["nothing", "nothing follows", "no conclusion"]
 }
 
-const phrasebook = english.phrasebook(topic)
+const phrasebook = english.phrasebook(bakers)
 
 const forgivable = Map.of_pairs([
   (Group.left, misspellings("baker").union(misspellings("bakers"))),
@@ -326,14 +324,14 @@ const forgivable = Map.of_pairs([
 
 // The text has to be in the phrasebook, once the slips that were reported have been put right.
 fn check_not_guessed(typed: Str) {
-  Reading { answer, corrections } = read_answer(typed, topic) catch _ { return }
+  Reading { answer, corrections } = read_answer(typed, bakers) catch _ { return }
   var halves = english.gist(typed).split_text(" are ").map(half => Text(half))
   for slip in corrections {
     is_subject = answer is :conclusion(conclusion) and conclusion.subject == slip.group
     edit half = halves[if is_subject { 0 } else { 1 }]
     name = slip.typed.replace(",", "")
     expect forgivable[slip.group].has(name) and " {half}".ends_with(" {name}")
-    half = "{half.trim_suffix(name)}{topic.term(slip.group).plural()}"
+    half = "{half.trim_suffix(name)}{bakers.term(slip.group).plural()}"
   }
 
   expect (typed, phrasebook.get(halves.join(" are "))) == (typed, some(answer))

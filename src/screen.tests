@@ -5,7 +5,6 @@ import ./logic { Emptiness, Form, Given, Group, Premises, Region, Statement }
 import ./model
 
 pub data Screen {
-  header: Text,
   names: Names,
   given: Given,
   // The characters in each region, row by row.
@@ -59,7 +58,7 @@ pub fn Screen.new(frame: Frame) -> Screen {
 
   (contents, words) = sort_cells(cells, colors)
   given = Given { premises, emptiness: setting_in(lines[0]) }
-  Screen { header: lines[0], names, given, contents, words }
+  Screen { names, given, contents, words }
 }
 
 pub fn Screen.regions_with(self, symbol: Str) -> List<Region> {

@@ -1,22 +1,14 @@
 // These look at the rings of a puzzle that's typed in, on a screen of 80 by 24.
-import extra/term_ui as ui
 import extra/tui { Color }
-import ./app { App }
 import ./english { labeled }
 import ./keyboard { add, keys_to_add }
 import ./logic { Premises, Statement }
-import ./view
+import ./tutor { frame_after, prose }
 
 // These take the most room.
 const premises = Premises {
   first: Statement(:some_are_not, :left, :middle),
   second: Statement(:some_are_not, :right, :middle),
-}
-
-fn frame_after(keys: Str, size: (Int, Int) = (80, 24)) -> tui.Frame {
-  var app = App(1, :may_be_empty), session = ui.Session.new(size)
-  session.send_keys(keys)
-  session.render((edit provider) => with ui.View = edit provider { view.show(edit app) })
 }
 
 // The titles in the colors of the left, the middle and the right ring.
@@ -30,9 +22,8 @@ fn titles_in(frame: tui.Frame) -> List<Text> {
 fn squeezed(text: Str) -> Text { text.words().list().join("") }
 
 // The words beside the rings, without spaces or the scrollbar.
-fn words_in(frame: tui.Frame) -> Text {
-  rows = frame.text().lines().map(line => "{line.trim_prefix(unicode.truncate(line, 37, ""))}")
-  squeezed(rows.join("")).replace("┃", "").replace("│", "")
+fn squeezed_prose(frame: tui.Frame) -> Text {
+  squeezed(prose(frame.text())).replace("┃", "").replace("│", "")
 }
 
 // Each ring has a title that could only be its own group's, or a number that a key explains.
@@ -46,7 +37,7 @@ fn check_matched(groups: [Text]) {
 
     for at, title in titles_in(frame) {
       if title.starts_with("(") {
-        expect words_in(frame).contains(squeezed("{title}{groups[at]}"))
+        expect squeezed_prose(frame).contains(squeezed("{title}{groups[at]}"))
       } else if title != groups[at] {
         expect title.contains("…")
         expect groups.filter(name => name.contains(title.replace("…", ""))) == [groups[at]]
@@ -82,7 +73,7 @@ test "a ring is numbered if no few words tell its name from both of the others" 
   frame = frame_after(keys_to_add(premises, topic))
   expect titles_in(frame) == ["(1)", "teachers of the north side of town", "…of the south…"]
   expect frame.text().contains("(1) students of the north side of town")
-  expect frame_after(keys_to_add(premises, topic), (38, 50))
+  expect frame_after(keys_to_add(premises, topic), size: (38, 50))
     .text()
     .contains("(1) students of the north")
 }
@@ -99,22 +90,22 @@ test "the key comes before the verdict at 20 rows, and after its proof at 19" {
   }
 
   (keys, key) = ("{keys_to_add(pair, topic)}nothing\r", "(1) students of the north side of town")
-  expect frame_after(keys, (200, 20)).text().cut_text(key) is (_, some(below))
+  expect frame_after(keys, size: (200, 20)).text().cut_text(key) is (_, some(below))
     and below.contains("✗")
-  expect frame_after(keys, (200, 19)).text().cut_text(key) is (above, some(_))
+  expect frame_after(keys, size: (200, 19)).text().cut_text(key) is (above, some(_))
     and above.contains("✗")
     and above.count("▓ The one") == 2
 }
 
 test "the key doesn't push the verdict off a short screen" {
   topic = labeled("x".repeat(38), "x".repeat(39), "x".repeat(40))
-  expect frame_after("{keys_to_add(premises, topic)}nothing\r", (80, 12)).text().contains("✓")
+  expect frame_after("{keys_to_add(premises, topic)}nothing\r", size: (80, 12)).text().contains("✓")
 }
 
 test "nor does it push the remarks on corrected names out of view" {
   topic = labeled("x".repeat(38), "x".repeat(39), "x".repeat(40))
   (one, other) = ("x".repeat(37), "x".repeat(41))
-  words = words_in(frame_after("{keys_to_add(premises, topic)}some {one} are not {other}\r"))
+  words = squeezed_prose(frame_after("{keys_to_add(premises, topic)}some {one} are not {other}\r"))
   remarks =
     "I read “{one}” as “{topic.left.plural()}”. I read “{other}” as “{topic.right.plural()}”."
   expect words.contains("✗") and words.contains(squeezed("{remarks} (1) {topic.left.plural()}"))
@@ -153,6 +144,6 @@ test "names that differ anywhere, by as little as a word, are matched to their r
 test "the longest names are drawn at any size, and never hide the setting" (columns: u8, rows: u8) {
   set_time_limit(120s)
   topic = labeled("x".repeat(40), "哲".repeat(40), "students of the north side of town")
-  frame = frame_after("{keys_to_add(premises, topic)}nothing\r", (Int(columns), Int(rows)))
+  frame = frame_after("{keys_to_add(premises, topic)}nothing\r", size: (Int(columns), Int(rows)))
   if columns >= 24 and rows >= 1 { expect frame.text().starts_with(" Groups MAY be empty") }
 }

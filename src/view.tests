@@ -1,5 +1,3 @@
-// A Session runs the view with no terminal.
-import unicode
 import ./audit
 import ./course { built_in_count }
 import ./english { labeled }
@@ -9,38 +7,7 @@ import ./keyboard {
   up,
 }
 import ./model
-
-// Returns the text on the screen after these keys are typed.
-fn screen_after(keys: Str, puzzle: course.BuiltInNumber = 1, size: (Int, Int) = (80, 24)) -> Text {
-  var app = App(puzzle, :may_be_empty), session = ui.Session.new(size)
-  session.send_keys(keys, uses_alt: false)
-  render(edit session, edit app)
-}
-
-fn render(edit session: ui.Session, edit app: App) -> Text {
-  frame_of(edit session, edit app).text()
-}
-
-fn frame_of(edit session: ui.Session, edit app: App) -> tui.Frame {
-  session.render((edit provider) => with ui.View = edit provider { show(edit app) })
-}
-
-// The words beside the rings on a screen of 80 by 24, joined into one line.
-fn prose(screen: Str) -> Text {
-  pane = screen.lines()[5..23].map(
-    line => line.char_list()
-      .last_items(max(line.char_count() - 37, 0))
-      .map(char => "{char}")
-      .join("")
-  )
-  single_spaced(pane.join(" "))
-}
-
-fn rings_in(screen: Str) -> List<Text> {
-  screen.lines()[5..23].map(line => unicode.fit(line, 37, ""))
-}
-
-fn single_spaced(text: Str) -> Text { text.words().list().join(" ") }
+import ./tutor { Tutor, prose, rings_in, screen_after, single_spaced, words_after }
 
 test "the screen shows both statements" {
   expect screen_after("").contains("All bakers are singers.")
@@ -206,12 +173,11 @@ test "all that the tutor says fits on a screen of 80 by 24" {
     answers =
       ["", "nothing"] + logic.conclusions.map(conclusion => Puzzle(number).topic.say(conclusion))
     for emptiness in Emptiness.all {
-      var app = App(number, emptiness), session = ui.Session.new((80, 24))
+      var tutor = Tutor(number, emptiness)
       for answer in answers {
-        app.draft = answer
-        app.submit()
-        said = Scene(app).said.map(paragraph => "{paragraph.lead} {paragraph.text}")
-        expect prose(render(edit session, edit app)) == single_spaced(said.join(" "))
+        screen = tutor.answer(answer).text()
+        said = Scene(tutor.app).said.map(paragraph => "{paragraph.lead} {paragraph.text}")
+        expect prose(screen) == single_spaced(said.join(" "))
       }
     }
   }
@@ -219,25 +185,20 @@ test "all that the tutor says fits on a screen of 80 by 24" {
 
 // Gives every answer to a puzzle, and audits each screen that it leads to.
 fn audit_puzzle(puzzle: Puzzle, emptiness: Emptiness, size: (Int, Int)) {
-  var app = App(min(puzzle.number, built_in_count), emptiness), session = ui.Session.new(size)
-  if puzzle.number > built_in_count {
-    session.send_keys(keys_to_add(puzzle.premises, puzzle.topic))
-  }
+  var tutor = Tutor(min(puzzle.number, built_in_count), emptiness, size)
+  if puzzle.number > built_in_count { _ = tutor.press(keys_to_add(puzzle.premises, puzzle.topic)) }
 
   given = logic.Given { premises: puzzle.premises, emptiness }
-  audit.check(frame_of(edit session, edit app), given, none)
+  audit.check(tutor.frame(), given, none)
 
   for conclusion in model.statements_about(:left, :right) {
-    app.draft = puzzle.topic.say(conclusion)
-    app.submit()
-    audit.check(frame_of(edit session, edit app), given, :conclusion(conclusion))
+    audit.check(tutor.answer(puzzle.topic.say(conclusion)), given, :conclusion(conclusion))
   }
 
-  app.draft = "nothing"
-  app.submit()
-  for browsed in 0..8 {
-    audit.check(frame_of(edit session, edit app), given, :nothing, browsed)
-    app.browse(:forward)
+  audit.check(tutor.answer("nothing"), given, :nothing)
+  for browsed in 1..8 {
+    tutor.app.browse(:forward)
+    audit.check(tutor.frame(), given, :nothing, browsed)
   }
 }
 
@@ -339,9 +300,6 @@ test "help opens and closes without disturbing the lesson" {
 }
 
 const whales = "{add}All whales are mammals\rNo fish are mammals.\r"
-
-// All of a screen's words, for one that has no rings.
-fn words_after(keys: Str) -> Text { single_spaced(screen_after(keys)) }
 
 test "the keys are listed on one row, with Ctrl-O among them" {
   expect screen_after("").lines()[23]
@@ -668,12 +626,11 @@ table Action  | keys: Str {
 
 test "whatever is pressed, the setting is shown, and only Tab changes it" (actions: List<Action>) {
   set_time_limit(120s)
-  var app = App(6, :may_be_empty), session = ui.Session.new((80, 24)), is_switched = false
+  var tutor = Tutor(6), is_switched = false
   for action in actions {
     if action is :switch { is_switched = not is_switched }
-    session.send_keys(action.keys, uses_alt: false)
     expected = if is_switched { " Groups are NEVER empty" } else { " Groups MAY be empty" }
-    expect render(edit session, edit app).starts_with(expected)
+    expect tutor.press(action.keys).text().starts_with(expected)
   }
 }
 
@@ -687,18 +644,16 @@ test "the reply to an answer is in view, whatever came before it" (
   size = if is_narrow { (50, 20) } else { (80, 14) }
   before = actions.map(action => action.keys).join("")
   for answer in ["nothing", "some knights are shy", "sóme"] {
-    var app = App(6, :may_be_empty), session = ui.Session.new(size)
+    var tutor = Tutor(6, size: size)
 
     // Turning there and back gives up any puzzle that's being typed in.
-    session.send_keys(before, uses_alt: false)
-    _ = render(edit session, edit app)
-    if app.entry is not none { session.send_keys("{next}{previous}") }
+    _ = tutor.press(before)
+    if tutor.app.entry is not none { _ = tutor.press("{next}{previous}") }
 
     // The second time, the reply is the same as the one that was scrolled away.
     for _ in 0..2 {
-      session.send_keys("{page_down}{rub_out}{answer}\r")
-      screen = render(edit session, edit app)
-      opening = Scene(app).said[0]
+      screen = tutor.press("{page_down}{rub_out}{answer}\r").text()
+      opening = Scene(tutor.app).said[0]
       expect screen.lines()[5].contains("{opening.lead} {opening.text.first_bytes(20)}")
     }
   }

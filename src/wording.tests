@@ -1,12 +1,10 @@
-import ./english { misspellings }
-
-const topic = Topic { left: :noun("baker"), middle: :noun("singer"), right: :adjective("tall") }
+import ./english { bakers, misspellings }
 
 test "each form has its wording" {
-  expect topic.say(Statement(:all_are, :left, :middle)) == "all bakers are singers"
-  expect topic.say(Statement(:none_are, :middle, :left)) == "no singers are bakers"
-  expect topic.say(Statement(:some_are, :middle, :right)) == "some singers are tall"
-  expect topic.say(Statement(:some_are_not, :right, :left)) == "some tall people are not bakers"
+  expect bakers.say(Statement(:all_are, :left, :middle)) == "all bakers are singers"
+  expect bakers.say(Statement(:none_are, :middle, :left)) == "no singers are bakers"
+  expect bakers.say(Statement(:some_are, :middle, :right)) == "some singers are tall"
+  expect bakers.say(Statement(:some_are_not, :right, :left)) == "some tall people are not bakers"
 }
 
 expect capitalized("all bakers") == "All bakers"
@@ -28,8 +26,8 @@ test "a supplied name is never made singular or plural" {
 
 test "a slip may be in any accepted way of writing a name" {
   (term, spellings): (Term, List<Text>) = each(
-    (topic.left, ["baker", "bakers"]),
-    (topic.right, ["tall", "tall people", "tall person"]),
+    (bakers.left, ["baker", "bakers"]),
+    (bakers.right, ["tall", "tall people", "tall person"]),
     (:label(Name("Tall People")), ["tall", "tall people", "tall person", "tall person people"]),
     (:label(Name("old persons")), ["old persons", "old persons people"]),
     (:label(Name("people")), ["people", "people person"]),
@@ -42,12 +40,12 @@ test "a slip may be in any accepted way of writing a name" {
 }
 
 test "a name has one slip in all, and a whole word isn't one" {
-  tall = each(topic.right, Term.label(Name("tall")))
+  tall = each(bakers.right, Term.label(Name("tall")))
   for typed in ["tal peple", "tall peple peple", "tallpeople", "tall x", "n tall", "people"] {
     expect not tall.is_nearly_called(typed)
   }
 
-  expect not topic.left.is_nearly_called("baker peple")
+  expect not bakers.left.is_nearly_called("baker peple")
   expect not Term.label(Name("plan B")).is_nearly_called("plan")
   expect not Term.label(Name("B")).is_nearly_called("")
 }
