@@ -50,7 +50,7 @@ test "an unknown name is left to be corrected, and hides the last verdict" {
   expect screen_after("{typed}{escape}") == screen_after("nothing\r")
 }
 
-test "once a slip is rubbed out, Enter brings the last verdict back, and then moves on" {
+test "once unclear text is rubbed out, Enter brings the last verdict back, and then moves on" {
   typed = "nothing\rx\r{backspace}"
   expect screen_after(typed).contains("I can't read that")
   expect screen_after("{typed}\r") == screen_after("nothing\r")
