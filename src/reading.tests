@@ -2,14 +2,7 @@ import ./course { BuiltInNumber, Puzzle }
 import ./english { Wording, bakers, labeled, uncorrected }
 import ./feedback
 import ./logic { conclusions }
-
-// How the tutor would say back what it understood.
-fn heard(typed: Str) -> Text {
-  match read_answer(typed, bakers).answer {
-    :conclusion(statement) => bakers.say(statement)
-    :nothing => "nothing"
-  }
-}
+import ./reader { check_reading, heard }
 
 test "each conclusion is read as it's said" {
   for conclusion in conclusions {
@@ -95,17 +88,6 @@ test "any text is either read or refused" (before: Text, after: Text) {
   }
 }
 
-fn check_reading(typed: Str, meant: Wording, groups: Topic) {
-  (subject, predicate) = (meant.subject, meant.predicate)
-  if meant.meaning() is some(conclusion) {
-    expect read_answer(typed, groups) == uncorrected(conclusion)
-  } else if subject == predicate or subject is :middle or predicate is :middle {
-    expect read_answer(typed, groups) fails :not_the_outer_groups
-  } else {
-    expect read_answer(typed, groups) fails :ambiguous(subject, predicate)
-  }
-}
-
 test "each opening and verb is read as it's meant" {
   for meant in english.plain_wordings() { check_reading(meant.text(bakers), meant, bakers) }
 }
@@ -144,71 +126,6 @@ test "a supplied name may be typed in any of its spellings, and a singular is on
   expect read_answer("every Émile's friend is tall", groups).corrections
     == [Correction { typed: "Émile's friend", group: :left }]
   expect read_answer("every mouse is C", labeled("mice", "B", "C")) fails :unknown_group("mouse")
-}
-
-test "a name that's spelled right is never taken for a slip" {
-  groups = each(labeled("cat", "cats", "bats"), labeled("of age", "off age", "ages"))
-  for conclusion in conclusions {
-    expect read_answer(groups.say(conclusion), groups) == uncorrected(conclusion)
-  }
-
-  expect read_answer(
-    groups.say(Statement(:all_are, :middle, :right)),
-    groups,
-  ) fails :not_the_outer_groups
-}
-
-test "a name that's one slip from two groups is handed back, even if only one would fit" {
-  groups = labeled("cats", "rats", "cows")
-  expect read_answer("all Bats are cows", groups) fails :near_several("Bats", [:left, :middle])
-  expect read_answer("all cats are cots", groups) fails :near_several("cots", [:left, :right])
-  expect read_answer(
-    "some of rage are rich",
-    labeled("of age", "cage", "rich"),
-  ) fails :near_several(_, [:left, :middle])
-}
-
-test "a slip is forgiven even if it makes another word" {
-  expect heard(each("some bakers are all", "some bakers are all, people")) == "some bakers are tall"
-}
-
-test "an answer is never judged as about the opposite of a name in it" (wording: Wording) {
-  name = each("theists", "very moral agents", "ardvarks", "B", "tall people")
-  for opposite in english.opposites(name) {
-    for (given, typed) in [(name, opposite[..]), (opposite[..], name)] {
-      groups = labeled(given, "believers", "priests")
-      for (subject, predicate) in [(Group.left, Group.right), (Group.right, Group.left)] {
-        text =
-          Wording { ..wording, subject, predicate }.text(labeled(typed, "believers", "priests"))
-        for answer in [text, text.upper_ascii()] {
-          expect read_answer(answer, groups) fails Problem.unknown_group(typed.lower_ascii())
-        }
-      }
-    }
-  }
-}
-
-test "a correction quotes just the name, as it was typed" {
-  (typed, name): (Text, Text) = each(
-    ("So, some of AGR, are rich", "of AGR"),
-    ("some fo age are rich", "fo age"),
-    ("all of the Rihc are of age", "Rihc"),
-    ("all of rihc are of age", "rihc"),
-    ("all ich, people are of age", "ich, people"),
-    ("every of age is a rich   preson.", "rich preson"),
-  )
-  expect read_answer(typed, labeled("of age", "B", "rich")).corrections.map(slip => slip.typed)
-    == [name]
-}
-
-test "a word of the wording isn't taken for a slip in a name" {
-  groups = labeled("pets", "B students", "hot dogs")
-  expect read_answer("some pets are not dogs", groups) fails :unknown_group("dogs")
-  expect read_answer("some pets are a students", groups) fails :unknown_group("students")
-  expect read_answer(
-    each("all pets are", "some pets are not"),
-    labeled("pets", "hot", "C"),
-  ) fails :not_a_statement
 }
 
 table Dressing | before: Str   | space: Str | after: Str {

@@ -1,18 +1,9 @@
 import ./english { Opening, Verb, Wording, uncorrected }
 import ./feedback { reason_for }
 import ./logic { conclusions }
+import ./reader { pair_of, shown }
 import ./reading { read_answer }
-
-fn pair_of(first: Str, second: Str) -> Puzzle {
-  puzzle(65, read_first(first), read_sentence(second))
-}
-
-// How the tutor would show the pair, and then its groups from left to right.
-fn shown(first: Str, second: Str) -> Text {
-  Puzzle { premises, topic, .. } = pair_of(first, second)
-  groups = Group.all.map(group => topic.term(group).plural())
-  "{topic.say(premises.first)}; {topic.say(premises.second)}; {groups.join("|")}"
-}
+import ./wording { phrase }
 
 fn groups_listed(first: Str, second: Str) -> List<Text> {
   _ = pair_of(first, second) catch :wrong_groups(groups) { return groups.map(name => name.text) }

@@ -7,7 +7,7 @@ import ./keyboard {
   up,
 }
 import ./model
-import ./tutor { Tutor, prose, rings_in, screen_after, single_spaced, words_after }
+import ./tutor { Tutor, prose, screen_after, single_spaced, words_after }
 
 test "the screen shows both statements" {
   expect screen_after("").contains("All bakers are singers.")
@@ -410,84 +410,6 @@ test "the reason for handing a statement back is in view after scrolling" {
     .contains("I can't read that")
 }
 
-test "a slip of one letter is forgiven, with a remark" {
-  var keys = ""
-  for (typed, remark) in [
-    ("all pirats are brave", "I read “pirats” as “pirates”. "),
-    ("all priates are brave", "I read “priates” as “pirates”. "),
-    ("every pirate is bravve", "I read “bravve” as “brave people”. "),
-    ("all pirates are bráve", "I read “bráve” as “brave people”. "),
-    ("all pirates are brave", ""),
-  ] {
-    keys.add("{typed}\r")
-    screen = screen_after(keys, 2)
-    expect screen.contains("1 solved")
-    expect prose(screen).starts_with("✓ It follows that all pirates are brave. {remark}Anyone")
-  }
-}
-
-test "both names may have a slip" {
-  remarks = "I read “bakres” as “bakers”. I read “tal” as “tall people”. "
-  said = prose(screen_after("Some bakres are tal.\r"))
-  expect said.starts_with("✗ It doesn't follow that some bakers are tall. {remarks}")
-  expect said.replace(remarks, "") == prose(screen_after("some bakers are tall\r"))
-  expect rings_in(screen_after("Some bakres are tal.\r"))
-    == rings_in(screen_after("some bakers are tall\r"))
-}
-
-test "the remark stays until I enter something else or leave the puzzle" {
-  (typed, remark) = ("some knigts are shy\r", "I read “knigts” as “knights”.")
-  expect prose(screen_after(typed, 6)).starts_with(
-    "✗ It doesn't follow that some knights are shy. {remark} You'd be right if groups were never empty."
-  )
-  expect prose(screen_after("{typed}\t", 6))
-    .starts_with("✓ It follows that some knights are shy. {remark}")
-  for keys in [up, down, "\r", "x{escape}", "{f1}\r", "{add}{escape}"] {
-    expect screen_after("{typed}{keys}", 6) == screen_after(typed, 6)
-  }
-
-  for keys in ["{next}{previous}", "\r{previous}", "x\r{escape}"] {
-    expect screen_after("{typed}\t{keys}", 6) == screen_after("some knights are shy\r\t", 6)
-  }
-}
-
-test "an answer with a slip may still be handed back, as typed and with no remark" {
-  (typed, objection) = each(
-    ("all prats are brave", "There's no group called “prats” here. What"),
-    ("al pirates are brave", "I can't read that"),
-    ("nothng", "I can't read that"),
-    ("all pirats are not brave", "That could mean “no pirates are brave” or"),
-    (
-      "all sailers are brave",
-      "A conclusion connects pirates and brave people, and leaves sailors out.",
-    ),
-    (
-      "all sailors are brave",
-      "A conclusion connects pirates and brave people, and leaves sailors out.",
-    ),
-  )
-  screen = screen_after("{typed}\r", 2)
-  expect screen.contains("So: {typed}") and screen.contains("0 solved")
-  expect prose(screen).starts_with(objection) and not screen.contains("I read “")
-}
-
-test "a slip is forgiven in an answer to my own puzzle, but not in its statements" {
-  four = "{add}All whales are mammals\rno mammal is a fish\r"
-  expect words_after(four).contains("I read 4 groups: whales, mammals, mammal and fish.")
-
-  screen = screen_after("{four}{escape}No fish are mammals\rno whale is a fish\r")
-  expect screen.contains("Puzzle 65/65, 1 solved")
-  expect prose(screen)
-    .starts_with("✓ It follows that no whales are fish. I read “whale” as “whales”.")
-}
-
-test "I'm asked which group I meant if a name is one slip from several" {
-  screen = screen_after("{add}All A are B\rAll B are C\rall A are D\r")
-  expect screen.contains("So: all A are D") and screen.contains("0 solved")
-  expect prose(screen)
-    .starts_with("There's no group called “D” here. Do you mean “A” or “B” or “C”?")
-}
-
 test "a statement such as none but members are voters is handed back, quoting the doubtful words" {
   (typed, opening) = each(
     ("None but members are voters", "but"),
@@ -575,30 +497,6 @@ test "a pasted ligature counts as its letters, and isn't a slip" {
   }
 
   expect screen_after(keys).contains("3 solved")
-}
-
-const theists = "{add}All priests are believers\rAll believers are theists\r"
-const atypical = "{add}All cats are pets\rAll pets are very atypical\r"
-
-test "an a that could make a name its opposite isn't forgiven" {
-  (keys, typed, name) = each(
-    (theists, "all priests are atheists", "atheists"),
-    (theists, "no priests are Atheists", "atheists"),
-    (atypical, "all cats are very typical", "very typical"),
-  )
-  screen = screen_after("{keys}{typed}\r")
-  expect screen.contains("So: {typed}") and screen.contains("0 solved")
-  expect prose(screen).starts_with("There's no group called “{name}” here. What")
-}
-
-test "any other slip is forgiven, even at the start of a word" {
-  (keys, remark): (Text, Text) = each(
-    ("{theists}all priests are thiests\r", "I read “thiests” as “theists”."),
-    ("{atypical}all cats are very atypicl\r", "I read “very atypicl” as “very atypical”."),
-    ("{next}all pirates are rave\r", "I read “rave” as “brave people”."),
-  )
-  said = prose(screen_after(keys))
-  expect said.starts_with("✓") and said.contains(remark)
 }
 
 test "therefore gets a statement handed back, but may open an answer" {
