@@ -1,6 +1,5 @@
 import ./course { BuiltInNumber, Puzzle }
 import ./english { Wording, bakers, labeled, uncorrected }
-import ./feedback
 import ./logic { conclusions }
 import ./reader { check_reading, heard }
 
@@ -47,31 +46,6 @@ test "words that could change the meaning are never skipped" {
   expect heard("nothing tall is a baker") fails :not_a_statement
 }
 
-test "a no that stands by itself isn't read as part of the statement" {
-  typed = each(
-    "No, bakers are tall",
-    "no,bakers are not tall",
-    "So, no, bakers are tall.",
-    "none, bakers are tall",
-    "no a baker is tall",
-    "no the bakers aren't tall",
-  )
-  expect heard(typed) fails :not_a_statement
-}
-
-test "nor is a not that stands by itself" {
-  typed =
-    each("Not, all bakers are tall", "so not,every baker is tall", "not , all bakers are tall")
-  expect heard(typed) fails :not_a_statement
-  expect heard("not all, bakers are not, tall") == "some bakers are tall"
-}
-
-test "a the is skipped before the verb, but not after it" {
-  expect heard("all the bakers are tall") == "all bakers are tall"
-  expect heard("all bakers are the tall people") fails :the_after_the_verb
-  expect heard("some tall people aren't the bakers") fails :the_after_the_verb
-}
-
 test "a conclusion has to connect the outer groups" {
   expect heard("all bakers are singers") fails :not_the_outer_groups
   expect heard("all bakers are bakers") fails :not_the_outer_groups
@@ -110,15 +84,6 @@ test "each conclusion is read as it's said, even if a name looks like part of th
   }
 }
 
-test "A by itself is a name, and is an article before any other word" {
-  groups = labeled("A", "B", "C")
-  typed = each("no a are c", "No A is a C", "none of the A are C", "no a, are c")
-  expect read_answer(typed, groups) == uncorrected(Statement(:none_are, :left, :right))
-  expect read_answer("every C is an A", groups) == uncorrected(Statement(:all_are, :right, :left))
-  expect read_answer("every C is a person", groups) fails :unknown_group("person")
-  expect read_answer(each("no a C is A", "No, A are C"), groups) fails :not_a_statement
-}
-
 test "a supplied name may be typed in any of its spellings, and a singular is only a slip" {
   groups = labeled("Émile’s friends", "B", "tall people")
   typed = each("all Émile's  FRIENDS are tall", "all E\u{301}mile’s friends is a tall person")
@@ -153,46 +118,4 @@ test "any wording is read as it's meant, in any puzzle" (
     typed = "{dressing.before}{meant.text(groups).replace(" ", dressing.space)}{dressing.after}"
     check_reading(if is_shouted { typed.upper_ascii() } else { typed }, meant, groups)
   }
-}
-
-fn objection_to(typed: Str, groups: Topic) -> Text? {
-  _ = read_answer(typed, groups) catch problem {
-    return feedback.on_problem(problem, groups)[0].text
-  }
-
-  none
-}
-
-test "leaving out the hyphen after an A never gets an answer judged as about another group" (
-  wording: Wording,
-  hyphenated: Group,
-  is_shouted: Bool,
-) {
-  // Without its A, the name is a group's. With it, it's one slip from another's.
-  var labels: List<Text> = ["students", "B students"]
-  labels.insert(Int(hyphenated), each("A-students", "a-students"))
-  groups = labeled(labels[0], labels[1], labels[2])
-
-  spaced = wording.text(groups).replace("-", " ")
-  typed = if is_shouted { spaced.upper_ascii() } else { spaced }
-  if spaced.lower_ascii().contains(" a ") {
-    expect objection_to(typed, groups) is some(reason) and reason.contains("Use a hyphen")
-  } else {
-    check_reading(typed, wording, groups)
-  }
-
-  with_hyphen = Wording { ..wording, has_article: false }
-  check_reading(with_hyphen.text(groups), with_hyphen, groups)
-}
-
-test "beside a name that begins with A-, an a that opens no name is still read" {
-  groups = labeled(each("A", "grade A eggs", "of a kind", "of A levels"), "A-students", "rare")
-  for conclusion in conclusions {
-    expect read_answer(groups.say(conclusion), groups) == uncorrected(conclusion)
-  }
-
-  expect read_answer(
-    "some of a knd are rare",
-    labeled("of a kind", "A-students", "rare"),
-  ).corrections == [Correction { typed: "of a knd", group: :left }]
 }

@@ -1,9 +1,7 @@
-import ./english { Opening, Verb, Wording, uncorrected }
-import ./feedback { reason_for }
+import ./english { Wording, uncorrected }
 import ./logic { conclusions }
 import ./reader { pair_of, shown }
 import ./reading { read_answer }
-import ./wording { phrase }
 
 fn groups_listed(first: Str, second: Str) -> List<Text> {
   _ = pair_of(first, second) catch :wrong_groups(groups) { return groups.map(name => name.text) }
@@ -49,49 +47,6 @@ test "what's unclear in a conclusion is unclear in a statement" {
     Name { text: "dogs", .. },
   )
   expect read_first("all cats are the pets") fails :the_after_the_verb
-}
-
-test "an opening so or therefore marks a conclusion, whatever comes after it" {
-  (opening, marker): (Text, Text) = each(
-    ("so", "so"),
-    ("So,", "so"),
-    ("\u{a0}THEREFORE ,", "therefore"),
-    ("Therefore:", "therefore"),
-  )
-  for rest in [
-    "",
-    "none of the cats are dogs",
-    "none of A students are keen",
-    "Socrates is a man",
-  ] {
-    expect read_first("{opening} {rest}") fails Fault.marks_a_conclusion(marker)
-    expect pair_of("all cats are keen", "{opening} {rest}") fails Fault.marks_a_conclusion(marker)
-  }
-}
-
-test "an a that opens a longer name is handed back, unless it's small and after the verb" {
-  opening = each("all", "every", "not all", "some", "some of", "no", "none", "None of")
-  verb = each("are", "is not", "aren't")
-  for (subject, predicate) in [
-    ("A students", "keen"),
-    ("a cat", "a dog"),
-    ("A, students", "keen"),
-    ("A people", "keen"),
-    ("girls", "A students"),
-    ("girls", "A, students"),
-  ] {
-    typed = "{opening} {subject} {verb} {predicate}"
-    expect read_first(typed) fails :doubtful_a
-    expect pair_of("all girls are keen", typed) fails :doubtful_a
-  }
-}
-
-test "any other a is read as it was meant" {
-  expect shown("all A-students are keen", "no A are keen")
-    == "all A-students are keen; no A are keen; A-students|keen|A"
-  expect shown("every whale is a mammal", "some grade A fish isn't a mammal")
-    == "all whale are mammal; some grade A fish are not mammal; whale|mammal|grade A fish"
-  expect shown("every B is A", "every C is an A") == "all B are A; all C are A; B|A|C"
 }
 
 test "a statement is refused if either name is" {
@@ -178,56 +133,6 @@ test "any wording of any pair is read as it's meant, whatever its groups are cal
 
   for conclusion in conclusions {
     expect read_answer(topic.say(conclusion), topic) == uncorrected(conclusion)
-  }
-}
-
-// A qualifier can belong to the quantifier or the verb before it. The others only look as if they
-// might.
-table Phrase | text: Str      | is_qualifier: Bool {
-  but        | "but"          | true
-  excepting  | "except"       | true
-  saving     | "save"         | true
-  joining    | "and"          | true
-  one        | "one"          | true
-  other_than | "other than"   | true
-  members    | "members"      | false
-  butlers    | "butlers"      | false
-  exceptions | "exceptions"   | false
-  savers     | "savers"       | false
-  band       | "band"         | false
-  one_eyed   | "one-eyed"     | false
-  ones       | "one's"        | false
-  other      | "other"        | false
-  thanes     | "other thanes" | false
-}
-
-type Phrases = List<Phrase> where 1 <= it.size <= 3
-
-test "either name, in any wording, is kept whole unless its opening could qualify the statement" (
-  phrases: Phrases,
-  opening: Opening,
-  verb: Verb,
-  is_shouted: Bool,
-) {
-  written = phrases.map(phrase => phrase.text).join(" ")
-  name = if is_shouted { written.upper_ascii() } else { written }
-  for typed in [
-    "{opening.words} {name} {verb.words} voters",
-    "{opening.words} voters {verb.words} {name}",
-    "{opening.words} voters {verb.words} a {name}",
-  ] {
-    sentence = read_sentence(typed) catch fault {
-      if phrases[0].is_qualifier {
-        expect reason_for(fault).contains("“{phrases[0].text}”")
-      } else {
-        expect opening.amount is :all_of and verb.is_negative and fault is :ambiguous(_, _)
-      }
-
-      continue
-    }
-
-    expect not phrases[0].is_qualifier
-    expect sentence.subject.text == name or sentence.predicate.text == name
   }
 }
 

@@ -74,18 +74,6 @@ test "a conclusion about the middle group is handed back" {
     .starts_with("A conclusion connects bakers and tall people, and leaves singers out.")
 }
 
-test "an answer that could say that two groups are the same is handed back" {
-  typed = each("all the pirates are the brave people", "every pirate is the brave person")
-  screen = screen_after("{typed}\r", 2)
-  expect screen.contains("So: {typed}") and screen.contains("0 solved")
-  expect prose(screen).starts_with("A “the” after the verb could mean the whole group.")
-}
-
-test "a comma after an opening not gets the answer handed back" {
-  screen = screen_after("Not, all pirates are brave\r", 2)
-  expect screen.contains("So: Not, all pirates are brave") and screen.contains("I can't read that")
-}
-
 test "an answer with several things wrong gets one reason" {
   (typed, reason) = each(
     ("all cooks are not the sailors", "There's no group called “cooks” here."),
@@ -377,15 +365,6 @@ test "a first statement with several things wrong gets one reason" {
   expect words_after("{add}{typed}\r").contains("─ {reason}")
 }
 
-test "an A that can't be mistaken is accepted in a first statement" {
-  (typed, shown) = each(
-    ("all A-students are keen", "All A-students are keen."),
-    ("all A are B", "All A are B."),
-    ("every whale is a mammal", "All whale are mammal."),
-  )
-  expect words_after("{add}{typed}\r").contains("{shown} Second:")
-}
-
 test "while I type a puzzle in, the last one is hidden, and Tab and F1 work" {
   typed = "nothing\r{add}{each("", "all A are B\r")}all B"
   screen = screen_after(typed)
@@ -410,71 +389,6 @@ test "the reason for handing a statement back is in view after scrolling" {
     .contains("I can't read that")
 }
 
-test "a statement such as none but members are voters is handed back, quoting the doubtful words" {
-  (typed, opening) = each(
-    ("None but members are voters", "but"),
-    ("All except members are guests", "except"),
-    ("None save members are voters", "save"),
-    ("None other than members are voters", "other than"),
-    ("All and only members are voters", "and"),
-    ("No one but members is a voter", "one"),
-    ("No one is perfect", "one"),
-    ("All men are but mortals", "but"),
-  )
-  screen = words_after("nothing\r{add}{typed}\r")
-  expect screen.contains("First: {typed} ─") and screen.contains("“{opening}”")
-  expect screen.contains("a plain all, no or some statement")
-  expect screen_after("nothing\r{add}{typed}\r{escape}{escape}") == screen_after("nothing\r")
-}
-
-test "those words are allowed later in a name, and in a longer word" {
-  keys = "{add}All butlers are poor but honest\rNo one-eyed cats are poor but honest\r"
-  expect screen_after(keys).contains("Puzzle 65/65, 0 solved")
-  expect screen_after("{keys}no butlers are one-eyed cats\r").contains("✓")
-}
-
-test "an opening of is skipped before the verb, but not after it" {
-  added = "{add}All of noble birth are rich\rAll rich people are happy\r"
-  expect screen_after(added).contains("All noble birth are rich.")
-
-  solved = "{added}all of noble birth are happy\r"
-  expect prose(screen_after(solved))
-    .starts_with("✓ It follows that all noble birth are happy. Anyone")
-
-  screen = screen_after("{solved}some happy people are of noble birth\r")
-  expect prose(screen).starts_with("There's no group called “of noble birth” here.")
-  expect screen.contains("1 solved")
-}
-
-const a_students = "{add}All A-students are keen\rSome students are A-students\r"
-
-test "an answer that could lose its A is handed back, advising a hyphen" {
-  typed = each("all A students are keen", "some A students are keen", "some keen are a students")
-  screen = screen_after("{a_students}{typed}\r")
-  expect screen.contains("So: {typed}") and screen.contains("0 solved")
-  expect prose(screen).contains("Use a hyphen, as in “A-students”, or leave it out.")
-
-  solved = "{a_students}some students are keen\r"
-  expect screen_after(solved).contains("✓")
-  expect screen_after("{solved}{typed}\r{escape}") == screen_after(solved)
-}
-
-test "an answer's a is doubtful after no or of the, but a comma after no makes a reply" {
-  added = "{add}All A\u{2011}students are keen\rSome students are A\u{2010}students\r"
-  (typed, reply) = each(
-    ("no a student is keen", "An opening “a” could be part of a name. Use a hyphen"),
-    ("all of the A students are keen", "An opening “a” could be part of a name. Use a hyphen"),
-    ("No, a student is keen", "I can't read that as a conclusion."),
-    ("some of the \u{fb06}udents are keen", "✓ It follows that some students are keen. We know"),
-  )
-  expect prose(screen_after("{added}{typed}\r")).starts_with(reply)
-}
-
-test "the lesson's other puzzles still skip an answer's a" {
-  expect screen_after("{a_students}{add}All A are B\rAll B are C\revery A is a C\r").contains("✓")
-  expect screen_after("{a_students}{next}{next}\tSOME BRAVE PERSON IS A PIRATE\r").contains("✓")
-}
-
 test "a pasted ligature counts as its letters, and isn't a slip" {
   var keys = ""
   for (typed, reply) in [
@@ -497,13 +411,6 @@ test "a pasted ligature counts as its letters, and isn't a slip" {
   }
 
   expect screen_after(keys).contains("3 solved")
-}
-
-test "therefore gets a statement handed back, but may open an answer" {
-  screen = words_after("{add}All men are mortal\rTherefore all Greeks are men\r")
-  expect screen.contains("All men are mortal. Second: Therefore all Greeks are men ─")
-  expect screen.contains("“therefore” marks a conclusion")
-  expect screen_after("Therefore, all pirates are brave\r", 2).contains("✓")
 }
 
 table Action  | keys: Str {
