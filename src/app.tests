@@ -1,13 +1,60 @@
-// Plays generated lessons through the keyboard, beside a plain record of what the student did.
+// What the keys do to a lesson: its answers, its setting and its score.
 import extra/tui { Frame }
 import ./audit
 import ./course { BuiltInNumber, built_in_count }
 import ./english { Opening, Verb, Wording }
-import ./keyboard
+import ./keyboard { add, backspace, down, escape, keys_to_add, next, previous, rub_out, up }
 import ./logic { Group }
-import ./tutor { Tutor }
+import ./tutor { Tutor, prose, screen_after }
 import ./wording { phrase }
 
+test "switching the setting judges the answer again" {
+  typed = "some knights are shy\r"
+  modern = screen_after(typed, 6)
+  expect modern.contains("✗") and modern.contains("0 solved") and modern.contains("no giants")
+  expect prose(modern).contains("You'd be right if groups were never empty.")
+
+  traditional = screen_after("{typed}\t", 6)
+  expect traditional.contains("✓") and traditional.contains("1 solved")
+  expect traditional.contains("You'd be wrong if groups could be empty.")
+  expect traditional == screen_after("\t{typed}", 6)
+}
+
+test "the score follows the setting for puzzles that aren't on the screen" {
+  expect screen_after("some knights are shy\r{next}", 6).contains("Puzzle 7/64, 0 solved")
+  expect screen_after("some knights are shy\r{next}\t", 6).contains("Puzzle 7/64, 1 solved")
+}
+
+test "Enter moves on only from a solved puzzle" {
+  expect screen_after("\r").contains("Puzzle 1/64")
+  expect screen_after("all bakers are tall\r\r").contains("Puzzle 1/64")
+  expect screen_after("nothing\r\r").contains("Puzzle 2/64")
+}
+
+test "each puzzle keeps its own answer, and the course goes round" {
+  expect not screen_after("nothing\r{next}").contains("✓")
+  expect screen_after("nothing\r{down}some{next}{previous}") == screen_after("nothing\r")
+  expect screen_after(previous).contains("Puzzle 64/64")
+  expect screen_after(next, 64).contains("Puzzle 1/64")
+}
+
+test "an unknown name is left to be corrected, and hides the last verdict" {
+  typed = "nothing\rsome bakers are ta\r"
+  screen = screen_after(typed)
+  expect screen.contains("So: some bakers are ta") and screen.contains("no group called “ta”")
+  expect not screen.contains("✓")
+  expect screen_after("{typed}ll\r").contains("✗ It doesn't follow")
+  expect screen_after("{typed}{escape}") == screen_after("nothing\r")
+}
+
+test "once unclear text is rubbed out, Enter brings the last verdict back, and then moves on" {
+  typed = "nothing\rx\r{backspace}"
+  expect screen_after(typed).contains("I can't read that")
+  expect screen_after("{typed}\r") == screen_after("nothing\r")
+  expect screen_after("{typed}\r\r").contains("Puzzle 2/64")
+}
+
+// Generated lessons are played through the keyboard, beside a plain record of what the student did.
 type Move =
   | conclude(Opening, Verb, is_reversed: Bool)
   | solve
@@ -93,7 +140,7 @@ fn Lesson.play(edit self, move: Move) -> Text {
     }
     :rub_out => {
       @is_rubbed_out = true
-      keyboard.rub_out
+      rub_out
     }
     :enter => {
       if @has_solved(@number) and not @is_unclear { @go_to(@number % @total() + 1) }
@@ -102,7 +149,7 @@ fn Lesson.play(edit self, move: Move) -> Text {
     }
     :escape => {
       @is_unclear = false
-      keyboard.escape
+      escape
     }
     :switch => {
       @emptiness = if @emptiness is :never_empty { :may_be_empty } else { :never_empty }
@@ -110,26 +157,25 @@ fn Lesson.play(edit self, move: Move) -> Text {
     }
     :turn(:forward) => {
       @go_to(@number % @total() + 1)
-      keyboard.next
+      next
     }
     :turn(:back) => {
       @go_to(if @number == 1 { @total() } else { @number - 1 })
-      keyboard.previous
+      previous
     }
     :browse(step) => {
       @browsed = (@browsed + if step is :forward { 1 } else { 7 }) % 8
-      if step is :forward { keyboard.down } else { keyboard.up }
+      if step is :forward { down } else { up }
     }
     :add(shape) => {
       @added.push(shape)
       @go_to(@total())
-      keyboard.keys_to_add(Puzzle(shape).premises, own_topic)
+      keys_to_add(Puzzle(shape).premises, own_topic)
     }
     :give_up(after_one, step) => {
       @is_unclear = false
-      typed = "{keyboard.add}{if after_one { "all A are B\r" } else { "" }}nothing\r"
-      typed
-        + if step is some(way) { @play(:turn(way)) } else { "{keyboard.escape}{keyboard.escape}" }
+      typed = "{add}{if after_one { "all A are B\r" } else { "" }}nothing\r"
+      typed + if step is some(way) { @play(:turn(way)) } else { "{escape}{escape}" }
     }
   }
 }
@@ -143,7 +189,7 @@ fn Lesson.enter(edit self, text: Str, meant: Answer?) -> Text {
     @browsed = 0
   }
 
-  "{keyboard.rub_out}{text}\r"
+  "{rub_out}{text}\r"
 }
 
 fn Lesson.go_to(edit self, number: PuzzleNumber) {

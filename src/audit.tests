@@ -1,9 +1,13 @@
 // Checks a screen against the model, going only by the statements and the setting that it shows.
 import extra/tui { Frame }
+import ./course { Puzzle, built_in_count }
+import ./english { labeled }
 import ./judging { Answer }
+import ./keyboard { keys_to_add }
 import ./logic { Emptiness, Given, Group, Region, Statement }
 import ./model
 import ./screen { Screen, Words }
+import ./tutor { Tutor }
 
 const all_worlds = model.every_world()
 const allowed_by = Map.of(model.every_given(), given => (given, model.allowed_worlds(given)))
@@ -306,3 +310,55 @@ fn check_witnesses(shown: Screen, remark: Str, statement: Statement, cast: [Regi
 }
 
 fn meets(world: [Region], regions: [Region]) -> Bool { world.any(person => regions.has(person)) }
+
+// Gives every answer to a puzzle, and audits each screen that it leads to.
+fn audit_puzzle(puzzle: Puzzle, emptiness: Emptiness, size: (Int, Int)) {
+  var tutor = Tutor(min(puzzle.number, built_in_count), emptiness, size)
+  if puzzle.number > built_in_count { _ = tutor.press(keys_to_add(puzzle.premises, puzzle.topic)) }
+
+  given = logic.Given { premises: puzzle.premises, emptiness }
+  check(tutor.frame(), given, none)
+
+  for conclusion in model.statements_about(:left, :right) {
+    check(tutor.answer(puzzle.topic.say(conclusion)), given, :conclusion(conclusion))
+  }
+
+  check(tutor.answer("nothing"), given, :nothing)
+  for browsed in 1..8 {
+    tutor.app.browse(:forward)
+    check(tutor.frame(), given, :nothing, browsed)
+  }
+}
+
+test "every screen is true to its statements and its setting" {
+  audit_puzzle(Puzzle(each(1..=built_in_count)), each(Emptiness.all), (80, 24))
+}
+
+test "so is every screen of a puzzle that's typed in, whatever its shape" {
+  topic = labeled("whales", "mammals", "fish")
+  audit_puzzle(
+    Puzzle { ..Puzzle(each(1..=built_in_count)), number: 65, topic },
+    each(Emptiness.all),
+    (80, 24),
+  )
+}
+
+test "every screen is still true with the rings below the words" {
+  audit_puzzle(Puzzle(each(1..=built_in_count)), each(Emptiness.all), (38, 50))
+}
+
+test "the rings are true at any size" (
+  number: course.BuiltInNumber,
+  emptiness: Emptiness,
+  wider: u8,
+  taller: u8,
+) {
+  set_time_limit(120s)
+  columns = 38 + Int(wider)
+  rows = Int(taller) / 4 + if columns < 80 { 50 } else { 24 }  // Nothing has to scroll.
+  audit_puzzle(Puzzle(number), emptiness, (columns, rows))
+}
+
+test "the rings are true where two outlines cross at the widest point of one" {
+  audit_puzzle(Puzzle(1), :never_empty, (160, 64))
+}

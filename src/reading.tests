@@ -2,6 +2,7 @@ import ./course { BuiltInNumber, Puzzle }
 import ./english { Wording, bakers, labeled, uncorrected }
 import ./logic { conclusions }
 import ./reader { check_reading, heard }
+import ./tutor { prose, screen_after }
 
 test "each conclusion is read as it's said" {
   for conclusion in conclusions {
@@ -118,4 +119,37 @@ test "any wording is read as it's meant, in any puzzle" (
     typed = "{dressing.before}{meant.text(groups).replace(" ", dressing.space)}{dressing.after}"
     check_reading(if is_shouted { typed.upper_ascii() } else { typed }, meant, groups)
   }
+}
+
+test "an ambiguous answer gets a question" {
+  expect screen_after("all bakers are not tall\r").contains("could mean “no bakers are tall” or")
+}
+
+test "the question offers both meanings, with the groups in the order that they were typed" {
+  expect prose(screen_after("every tall person isn't a baker\r")).starts_with(
+    "That could mean “no tall people are bakers” or “some tall people are not bakers”."
+  )
+}
+
+test "a conclusion about the middle group is handed back" {
+  screen = screen_after("all bakers are singers\r")
+  expect screen.contains("So: all bakers are singers") and screen.contains("0 solved")
+  expect prose(screen)
+    .starts_with("A conclusion connects bakers and tall people, and leaves singers out.")
+}
+
+test "an answer with several things wrong gets one reason" {
+  (typed, reason) = each(
+    ("all cooks are not the sailors", "There's no group called “cooks” here."),
+    (
+      "all sailors are not the brave people",
+      "A conclusion connects pirates and brave people, and leaves sailors out.",
+    ),
+    (
+      "all pirates are not the brave people",
+      "A “the” after the verb could mean the whole group. Say it without one.",
+    ),
+    ("Therefore: all pirates are brave", "I can't read that as a conclusion."),
+  )
+  expect prose(screen_after("{typed}\r", 2)).starts_with("{reason} What follows")
 }

@@ -2,9 +2,11 @@
 // is shown with the model.
 import ./course { BuiltInNumber, built_in_count }
 import ./english { labeled }
+import ./keyboard { down, up }
 import ./logic { Emptiness, Region, conclusions }
 import ./model
 import ./rings { Look }
+import ./tutor { prose, screen_after, single_spaced }
 import ./wording { Topic }
 
 fn every_start() -> List<App> {
@@ -113,6 +115,59 @@ test "when nothing follows, each of the eight worlds refutes its conclusion" {
       app.browse(:forward)
     }
   }
+}
+
+test "a valid conclusion is accepted, and a mistaken nothing is told what follows" {
+  expect screen_after("all pirates are brave\r", 2).contains("✓ It follows that all pirates")
+  expect screen_after("nothing\r", 2).contains("✗ Something does follow: all pirates")
+}
+
+test "a mistaken conclusion gets a cast, who are checked against all three statements" {
+  screen = screen_after("some bakers are tall\r")
+  for line in [
+    "✗ It doesn't follow that some bakers are tall.",
+    "Ada: not a baker, a singer, tall",
+    "Bo: a baker, a singer, not tall",
+    "True: all bakers are singers (Bo is).",
+    "True: some singers are tall (Ada is).",
+    "False: some bakers are tall (Bo isn't).",
+  ] {
+    expect prose(screen).contains(line)
+  }
+}
+
+test "when nothing follows, the arrows go through a world for each conclusion" {
+  expect screen_after("nothing\r").contains("✓ Right: nothing follows.")
+  expect screen_after("nothing\r").contains("False: all bakers are tall")
+  expect screen_after("nothing\r{down}{down}").contains("False: no bakers are tall")
+  expect screen_after("nothing\r{up}").contains("World 8 of 8")
+}
+
+test "a proof is spelled out" {
+  expect prose(screen_after("no bankers are poets\r", 3)) == single_spaced("""
+    ✓ It follows that no bankers are poets.
+    Anyone who's a banker and a poet would be in one of two regions.
+    ▓ The one outside the ring of dreamers is empty, since all poets are dreamers.
+    ▓ The one inside the ring of dreamers is empty, since no dreamers are bankers.
+    """)
+  expect prose(screen_after("nothing\r", 7)) == single_spaced("""
+    ✗ Something does follow: some pilots are not twins.
+    We know that some pilots are divers. Pick one of them.
+    ░ They can't be in the shade, since no divers are twins.
+    ★ Only this place is left, and anyone here is a pilot and not a twin.
+    """)
+}
+
+test "the rings and the words beside them use the same symbols" {
+  expect screen_after("").count("x?") == 3 and screen_after("").contains("░░░")
+  expect screen_after("all pirates are brave\r", 2).contains("▓▓▓")
+  expect screen_after("some jugglers are tidy\r", 4).count("★") == 2
+}
+
+test "the setting adds marks of its own" {
+  expect not screen_after("", 8).contains("●")
+  expect screen_after("\t", 8).contains(" xy? ")
+  expect prose(screen_after("\t", 8)).contains("● Occupied, since there must be clowns.")
 }
 
 // Each of these could be taken for a word of the tutor's, for a character or for a mark.
