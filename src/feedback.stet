@@ -32,7 +32,7 @@ pub fn question(topic: Topic) -> List<Paragraph> {
   [asking] + forms + [Paragraph("  nothing")]
 }
 
-pub fn on_problem(problem: Problem, topic: Topic) -> List<Paragraph> {
+pub fn on_problem(problem: Problem, topic: Topic) -> Paragraph {
   message: Text = match problem {
     :not_a_statement => "I can't read that as a conclusion."
     :unknown_group(name) => no_group_called(name)
@@ -48,7 +48,7 @@ pub fn on_problem(problem: Problem, topic: Topic) -> List<Paragraph> {
     :doubtful_a => use_a_hyphen
   }
 
-  [Paragraph(message, :caution), gap] + question(topic)
+  Paragraph(message, :caution)
 }
 
 fn no_group_called(name: Str) -> Text { "There's no group called “{name}” here." }

@@ -8,7 +8,6 @@ import ./reader { check_reading, heard, pair_of, shown }
 import ./reading { Correction, read_answer }
 import ./supplied { Fault, read_first, read_sentence }
 import ./tutor { prose, screen_after, words_after }
-import ./wording { phrase }
 
 // "So" and "therefore".
 
@@ -139,9 +138,7 @@ test "A by itself is a name, and is an article before any other word" {
 }
 
 fn objection_to(typed: Str, groups: Topic) -> Text? {
-  _ = read_answer(typed, groups) catch problem {
-    return feedback.on_problem(problem, groups)[0].text
-  }
+  _ = read_answer(typed, groups) catch problem { return feedback.on_problem(problem, groups).text }
 
   none
 }

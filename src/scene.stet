@@ -7,7 +7,13 @@ import ./logic { Statement, conclusions }
 import ./meaning { refutes }
 import ./picture { Picture, legend, walkthrough }
 
-pub data Scene { picture: Picture, said: List<Paragraph> }
+pub data Scene {
+  picture: Picture,
+  // What's said first: the question, an objection, or a verdict and its remarks.
+  message: List<Paragraph>,
+  // What's said next: the legend, the question again, or the evidence.
+  details: List<Paragraph>,
+}
 
 pub fn Scene.new(app: App) -> Scene {
   claim match (app.verdict(), result.picture) {
@@ -22,21 +28,22 @@ pub fn Scene.new(app: App) -> Scene {
   // No verdict comes without its remarks.
   claim if app.verdict() is not none {
     every correction in app.corrections {
-      result.said.has(feedback.on_correction(correction, app.puzzle().topic))
+      result.message.has(feedback.on_correction(correction, app.puzzle().topic))
     }
   }
 
   topic = app.puzzle().topic
   if app.problem is some(problem) {
-    return Scene { picture: :marks, said: feedback.on_problem(problem, topic) }
+    objection = feedback.on_problem(problem, topic)
+    return Scene { picture: :marks, message: [objection], details: feedback.question(topic) }
   }
 
   verdict = app.verdict() else {
-    said = feedback.question(topic) + [gap] + legend(app.given(), topic)
-    return Scene { picture: :marks, said }
+    details = legend(app.given(), topic)
+    return Scene { picture: :marks, message: feedback.question(topic), details }
   }
 
-  evidence = match verdict {
+  (picture, details) = match verdict {
     :proved(conclusion) | :missed(conclusion) => proving(conclusion, app)
     :refuted(example) => refuting(example, "Imagine a world with nobody but:", app)
     :nothing_follows(examples) => {
@@ -45,26 +52,22 @@ pub fn Scene.new(app: App) -> Scene {
     }
   }
 
-  var said: List<Paragraph> = [feedback.headline(verdict, topic)]
-  said.append(app.corrections.map(correction => feedback.on_correction(correction, topic)))
+  var message: List<Paragraph> = [feedback.headline(verdict, topic)]
+  message.append(app.corrections.map(correction => feedback.on_correction(correction, topic)))
   if app.is_close_call() {
-    said.push(feedback.on_close_call(app.emptiness, verdict.is_right()))
+    message.push(feedback.on_close_call(app.emptiness, verdict.is_right()))
   }
 
-  Scene { picture: evidence.picture, said: said + [gap] + evidence.said }
+  Scene { picture, message, details }
 }
 
-fn proving(conclusion: Statement, app: App) -> Scene {
+pub fn Scene.said(self) -> List<Paragraph> { @message + [gap] + @details }
+
+fn proving(conclusion: Statement, app: App) -> (Picture, List<Paragraph>) {
   found = diagram.proof_of(conclusion, app.given()) else panic("the rings prove whatever follows")
-  Scene {
-    picture: :proof(found),
-    said: walkthrough(found, conclusion, app.given(), app.puzzle().topic),
-  }
+  (:proof(found), walkthrough(found, conclusion, app.given(), app.puzzle().topic))
 }
 
-fn refuting(example: Counterexample, opening: Str, app: App) -> Scene {
-  Scene {
-    picture: :cast(example.cast),
-    said: [Paragraph(opening)] + feedback.story(example, app.puzzle()),
-  }
+fn refuting(example: Counterexample, opening: Str, app: App) -> (Picture, List<Paragraph>) {
+  (:cast(example.cast), [Paragraph(opening)] + feedback.story(example, app.puzzle()))
 }

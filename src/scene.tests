@@ -35,7 +35,7 @@ fn check_cast(app: App, conclusion: Statement) {
   expect model.is_allowed(app.given(), cast) and not model.holds(conclusion, cast)
 
   var introduced = 0
-  for paragraph in Scene(app).said {
+  for paragraph in Scene(app).said() {
     [region] = regions_where(app, look => "{look.label}:" == paragraph.lead) else continue
     introduced += 1
     expect paragraph.text.split(',').map(part => not part.trim().starts_with("not "))
@@ -44,7 +44,7 @@ fn check_cast(app: App, conclusion: Statement) {
 
   expect introduced == cast.size
 
-  checks = Scene(app).said.last_items(3)
+  checks = Scene(app).said().last_items(3)
   for at, statement in [app.given().premises.first, app.given().premises.second, conclusion] {
     expect (checks[at].lead == "True:") == model.holds(statement, cast)
     check_reason(app, statement, checks[at].text, cast)
@@ -86,13 +86,13 @@ test "a conclusion gets a picture that proves it, or a cast that refutes it" {
     for conclusion in conclusions {
       app = answered(start, start.puzzle().topic.say(conclusion))
       if not allowed.all(world => model.holds(conclusion, world)) {
-        expect Scene(app).said[0].lead == "✗"
+        expect Scene(app).said()[0].lead == "✗"
         check_cast(app, conclusion)
         continue
       }
 
       // What's highlighted has to be so, and is enough by itself to settle the conclusion.
-      expect Scene(app).said[0].lead == "✓"
+      expect Scene(app).said()[0].lead == "✓"
       dark = regions_where(app, look => look.fill == "▓")
       starred = regions_where(app, look => look.label == "★")
       for world in model.every_world() {
@@ -179,7 +179,7 @@ const awkward_topics = [
 ]
 
 fn all_said(app: App) -> Text {
-  Scene(app).said.map(paragraph => "{paragraph.lead} {paragraph.text}").join("\n")
+  Scene(app).said().map(paragraph => "{paragraph.lead} {paragraph.text}").join("\n")
 }
 
 fn supplied_like(start: App, topic: Topic) -> App {

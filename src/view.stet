@@ -142,45 +142,64 @@ fn body(app: App, columns: Size, rows: Size) {
   claim before diagram.marks(given) { given == app.given() }
 
   scene = Scene(app)
-  if ui.has_changed("said", scene.said.map(paragraph => paragraph.text).join("")) {
-    ui.scroll_to("body", 0)
-  }
-
+  scroll_back_if_changed(scene)
   ui.scroll("body", takes_focus: false, () => {
     if columns >= rings.min_columns + min_text_columns {
-      ui.row(gap: 1, () => {
-        // The rings are about twice as many columns wide as they're rows high.
-        width = max(rings.min_columns, min(columns - roomy_text_columns, rows * 2))
-        height = max(least_ring_rows(app.puzzle(), columns), min(rows, width / 2 + 1))
-        titles = Titles(app.puzzle().topic, width)
-        rings_canvas(app, scene.picture, titles, :fixed(width), height)
-
-        // The key has to be in view with the rings, but on a short screen the reply comes first.
-        // Nor may the key push a remark on a corrected name out of view.
-        var parts = scene.said.split_where(paragraph => paragraph == feedback.gap)
-        key_at = if rows < rings.min_rows {
-          parts.size
-        } else if app.corrections.is_empty() {
-          0
-        } else {
-          1
-        }
-
-        parts.insert(key_at, titles.key)
-        said = parts.filter(part => not part.is_empty()).join([feedback.gap])
-        ui.column(width: :fill, () => paragraphs(said))
-      })
+      rings_beside_words(app, scene, columns, rows)
     } else {
-      paragraphs(scene.said + [feedback.gap])
-      if columns > rings.min_columns {  // The scrollbar takes a column.
-        titles = Titles(app.puzzle().topic, columns - 1)
-        rings_canvas(app, scene.picture, titles, :fill, rings.roomy_rows)
-        paragraphs(titles.key)
-      } else {
-        ui.text("Widen the window to see the rings.")
-      }
+      rings_below_words(app, scene, columns)
     }
   })
+}
+
+fn scroll_back_if_changed(scene: Scene) {
+  var said = ""
+  for paragraph in scene.message { said.add(paragraph.text) }
+  for paragraph in scene.details { said.add(paragraph.text) }
+  if ui.has_changed("said", said) { ui.scroll_to("body", 0) }
+}
+
+fn rings_beside_words(app: App, scene: Scene, columns: Size, rows: Size) {
+  (width, height) = ring_size(app.puzzle(), columns, rows)
+  titles = Titles(app.puzzle().topic, width)
+  ui.row(gap: 1, () => {
+    rings_canvas(app, scene.picture, titles, :fixed(width), height)
+    ui.column(width: :fill, () => paragraphs(said_with_key(app, scene, titles.key, rows)))
+  })
+}
+
+fn rings_below_words(app: App, scene: Scene, columns: Size) {
+  paragraphs(scene.said() + [feedback.gap])
+  if columns > rings.min_columns {  // The scrollbar takes a column.
+    titles = Titles(app.puzzle().topic, columns - 1)
+    rings_canvas(app, scene.picture, titles, :fill, rings.roomy_rows)
+    paragraphs(titles.key)
+  } else {
+    ui.text("Widen the window to see the rings.")
+  }
+}
+
+// The key has to be in view with the rings, but on a short screen the reply comes first. Nor may
+// the key push a remark on a corrected name out of view.
+fn said_with_key(app: App, scene: Scene, key: List<Paragraph>, rows: Size) -> List<Paragraph> {
+  if key.is_empty() { return scene.said() }
+  parts = if rows < rings.min_rows {
+    [scene.message, scene.details, key]
+  } else if app.corrections.is_empty() {
+    [key, scene.message, scene.details]
+  } else {
+    [scene.message, key, scene.details]
+  }
+
+  parts.join([feedback.gap])
+}
+
+// The columns and rows for rings that are beside the words. They need about twice as many columns
+// as rows.
+fn ring_size(puzzle: Puzzle, columns: Size, rows: Size) -> (Size, Size) {
+  width = max(rings.min_columns, min(columns - roomy_text_columns, rows * 2))
+  height = max(least_ring_rows(puzzle, columns), min(rows, width / 2 + 1))
+  (width, height)
 }
 
 // Statements that wrap take rows from the rings, whose bottom title has to stay in view.

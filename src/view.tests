@@ -22,7 +22,7 @@ test "all that the tutor says fits on a screen of 80 by 24" {
       var tutor = Tutor(number, emptiness)
       for answer in answers {
         screen = tutor.answer(answer).text()
-        said = Scene(tutor.app).said.map(paragraph => "{paragraph.lead} {paragraph.text}")
+        said = Scene(tutor.app).said().map(paragraph => "{paragraph.lead} {paragraph.text}")
         expect prose(screen) == single_spaced(said.join(" "))
       }
     }
@@ -149,7 +149,7 @@ test "the reply to an answer is in view, whatever came before it" (
     // The second time, the reply is the same as the one that was scrolled away.
     for _ in 0..2 {
       screen = tutor.press("{page_down}{rub_out}{answer}\r").text()
-      opening = Scene(tutor.app).said[0]
+      opening = Scene(tutor.app).said()[0]
       expect screen.lines()[5].contains("{opening.lead} {opening.text.first_bytes(20)}")
     }
   }
