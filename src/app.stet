@@ -3,16 +3,16 @@
 import ./course { Puzzle, PuzzleNumber }
 import ./judging { Answer, Verdict, judge }
 import ./logic { Emptiness, Given, conclusions }
-import ./reading { Correction, Problem, Reading, read_answer }
-import ./supplied { Fault, Sentence }
+import ./reading { Correction, AnswerError, Reading, read_answer }
+import ./supplied { StatementError, Sentence }
 
 pub table Step | offset: i8 {
   back         | -1
   forward      | 1
 }
 
-// A puzzle that's being typed in. The fault is why the last statement was handed back.
-pub data Entry { first: Sentence? = none, fault: Fault? = none }
+// A puzzle that's being typed in. The error is why the last statement was handed back.
+pub data Entry { first: Sentence? = none, statement_error: StatementError? = none }
 
 // No verdict is stored. Each is worked out when it's needed, so none can outlive its setting.
 pub type App {
@@ -24,7 +24,7 @@ pub type App {
   // The latest answer to each puzzle that has had one.
   answers: Map<PuzzleNumber, Answer> = Map(),
   // Why the last thing that was entered couldn't be judged.
-  pub readonly problem: Problem? = none,
+  pub readonly answer_error: AnswerError? = none,
   // The slips that were forgiven in the last thing that was entered, until its puzzle is left.
   pub readonly corrections: List<Correction> = [],
   // When nothing follows, the position of the conclusion whose counterexample is on show.
@@ -74,14 +74,14 @@ pub fn App.given(self) -> Given {
   @puzzle().given(@emptiness)
 }
 
-// An earlier answer's verdict is held back while there's a problem with a later one.
+// An earlier answer's verdict is held back while a later one has been handed back.
 pub fn App.verdict(self) -> Verdict? {
-  claim (result is not none) == (@problem is none and @answers.has(@number))
+  claim (result is not none) == (@answer_error is none and @answers.has(@number))
   claim if result is some(verdict) and @answers.get(@number) is some(answer) {
     verdict == judge(answer, Given { premises: @puzzle().premises, emptiness: @emptiness })
   }
 
-  if @problem is not none { return none }
+  if @answer_error is not none { return none }
   judge(try @answers.get(@number), @given())
 }
 
@@ -101,7 +101,7 @@ pub fn App.solved_count(self) -> Size {
 }
 
 // A draft that can't be read is kept, so that the student can correct it. With nothing typed, this
-// puts away the help and any problem, or if neither is showing, moves on from a solved puzzle.
+// puts away the help and any objection, or if neither is showing, moves on from a solved puzzle.
 pub fn App.submit(edit self) {
   spec typed = old @draft
   spec topic = (old self).puzzle().topic
@@ -109,13 +109,13 @@ pub fn App.submit(edit self) {
   claim if not typed.is_blank() and read_answer(typed, topic) returns reading {
     @answers.get(@number) == reading.answer
       and @corrections == reading.corrections
-      and @problem is none
+      and @answer_error is none
       and @draft.is_empty()
   }
 
-  claim if not typed.is_blank() and read_answer(typed, topic) fails problem {
+  claim if not typed.is_blank() and read_answer(typed, topic) fails error {
     identical(@answers, old @answers)
-      and @problem == problem
+      and @answer_error == error
       and @draft == typed
       and @corrections.is_empty()
   }
@@ -123,7 +123,7 @@ pub fn App.submit(edit self) {
   claim if typed.is_blank() and not (old self).is_solved() { @corrections == old @corrections }
 
   // Enter never leaves the tutor objecting to text that isn't there.
-  claim if @problem is not none { not @draft.is_blank() }
+  claim if @answer_error is not none { not @draft.is_blank() }
 
   claim every other: PuzzleNumber {
     other == old @number or @answers.get(other) == (old @answers).get(other)
@@ -135,8 +135,8 @@ pub fn App.submit(edit self) {
     return
   }
 
-  Reading { answer, corrections } = read_answer(@draft, @puzzle().topic) catch problem {
-    @problem = problem
+  Reading { answer, corrections } = read_answer(@draft, @puzzle().topic) catch error {
+    @answer_error = error
     @corrections.clear()
     return
   }
@@ -192,11 +192,14 @@ pub fn App.submit_statement(edit self) {
   if @draft.is_blank() { return @clear_draft() }
 
   first = @entry?.first
-  @accept_statement(first) catch fault { @entry = Entry { first, fault } }
+  @accept_statement(first) catch error { @entry = Entry { first, statement_error: error } }
 }
 
 spec fn App.has_handed_back(self, typed: Str, first: Sentence?) -> Bool {
-  @draft == typed and @entry is some(entry) and entry.fault is not none and entry.first == first
+  @draft == typed
+    and @entry is some(entry)
+    and entry.statement_error is not none
+    and entry.first == first
 }
 
 fn App.accept_statement(edit self, first: Sentence?) {
@@ -235,8 +238,8 @@ fn App.open(edit self, number: PuzzleNumber) {
 
 fn App.clear_draft(edit self) {
   @draft.clear()
-  @problem = none
-  if edit @entry is some(entry) { entry.fault = none }
+  @answer_error = none
+  if edit @entry is some(entry) { entry.statement_error = none }
 }
 
 pub fn App.switch_emptiness(edit self) {

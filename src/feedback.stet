@@ -3,9 +3,9 @@ import unicode
 import ./course { Puzzle }
 import ./judging { Counterexample, Verdict }
 import ./logic { Emptiness, Group, Region, Statement }
-import ./names { Flaw }
-import ./reading { Correction, Problem }
-import ./supplied { Fault }
+import ./names { NameError }
+import ./reading { Correction, AnswerError }
+import ./supplied { StatementError }
 import ./wording { Topic, capitalized, listed, phrase }
 
 pub type Tone = plain | right | wrong | caution
@@ -32,8 +32,8 @@ pub fn question(topic: Topic) -> List<Paragraph> {
   [asking] + forms + [Paragraph("  nothing")]
 }
 
-pub fn on_problem(problem: Problem, topic: Topic) -> Paragraph {
-  message: Text = match problem {
+pub fn on_answer_error(error: AnswerError, topic: Topic) -> Paragraph {
+  message: Text = match error {
     :not_a_statement => "I can't read that as a conclusion."
     :unknown_group(name) => no_group_called(name)
     :near_several(name, groups) => {
@@ -60,9 +60,12 @@ fn which_meaning(subject: Str, predicate: Str) -> Text {
 }
 
 // What's said while a puzzle is being typed in.
-pub fn on_entry(fault: Fault?) -> List<Paragraph> {
+pub fn on_entry(error: StatementError?) -> List<Paragraph> {
   var said = List<Paragraph>()
-  if fault is some(found) { said.extend([Paragraph(reason_for(found), :caution), gap]) }
+  if error is some(found) {
+    said.extend([Paragraph(explain_statement_error(found), :caution), gap])
+  }
+
   said.push(Paragraph("Type two statements that share one of three groups. Each is one of these:"))
   said + forms + [
     gap,
@@ -71,12 +74,12 @@ pub fn on_entry(fault: Fault?) -> List<Paragraph> {
   ]
 }
 
-pub fn reason_for(fault: Fault) -> Text {
-  match fault {
+pub fn explain_statement_error(error: StatementError) -> Text {
+  match error {
     :not_a_statement => "I can't read that as a statement with all, some or no."
     :marks_a_conclusion(marker) =>
       "An opening “{marker}” marks a conclusion, but a puzzle needs two statements that are given."
-    :bad_name(flaw) => on_flaw(flaw)
+    :bad_name(cause) => explain_name_error(cause)
     :doubtful_a => use_a_hyphen
     :one_group(name) => "A statement needs two groups, but both of these are {name.text}."
     :the_after_the_verb => leave_out_the
@@ -89,8 +92,8 @@ pub fn reason_for(fault: Fault) -> Text {
   }
 }
 
-fn on_flaw(flaw: Flaw) -> Text {
-  match flaw {
+fn explain_name_error(error: NameError) -> Text {
+  match error {
     :too_long => "A name can have at most {names.max_length} characters."
     :bad_character(char) =>
       "A name can't contain {describe(char)}. Use letters, digits, spaces, hyphens and apostrophes."

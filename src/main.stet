@@ -50,8 +50,8 @@ fn load_sheet(file: cli.File) -> List<Puzzle>? {
     return none
   }
 
-  sheet.read_puzzles(contents) catch refusal {
-    match refusal {
+  sheet.read_puzzles(contents) catch error {
+    match error {
       :no_puzzles => io.print_error("rings: {file.text()}: there are no puzzles in it")
       :bad_lines(lines) => for line in lines {
         io.print_error("rings: line {line.number}: {line.reason}")

@@ -9,7 +9,8 @@ const qualifiers = ["but", "except", "save", "and", "one", "other than"]
 const closing_words = ["people", "person"]
 const other_apostrophes = ["’", "‘", "ʼ"]
 
-pub type Flaw =
+// Why a group can't be given a name.
+pub type NameError =
   | too_long
   | bad_character(Char)
   | reserved_word(Text)
@@ -25,7 +26,7 @@ pub type Name { pub readonly text: Text, pub readonly key: Text }
 pub fn Name.new(text: Str) -> Name {
   require not text.is_empty()
 
-  if flaw_in(text) is some(flaw) { fail flaw }
+  if error_in(text) is some(error) { fail error }
   Name { text, key: key_of(text) }
 }
 
@@ -45,7 +46,7 @@ pub fn Name.spellings_near(self, typed: Str) -> List<Text> {
   })
 }
 
-fn flaw_in(text: Str) -> Flaw? {
+fn error_in(text: Str) -> NameError? {
   folded_text = folded(text)
   if qualifier_opening(folded_text) is some(opening) { return :opens_with_qualifier(opening) }
 

@@ -6,7 +6,7 @@ test "a name has letters, digits, spaces, hyphens and apostrophes" {
 test "any other character is refused, even one that can't be seen" {
   char =
     each(',', '.', ';', '?', '“', '&', '_', '░', '😀', '\u{1b}', '\u{200b}', '\u{3164}', '\u{fe0f}')
-  expect Name("cats{char}dogs") fails Flaw.bad_character(char)
+  expect Name("cats{char}dogs") fails NameError.bad_character(char)
 }
 
 test "a name has up to 40 characters, however many bytes they take" {
@@ -18,7 +18,7 @@ test "a name has up to 40 characters, however many bytes they take" {
 test "the words that statements are made of are refused, but only as whole words" {
   word = each("all", "every", "some", "no", "none", "not", "is", "are")
   for text in [word, "{word} cats", "cats {word.upper_ascii()} dogs", "cats {word}"] {
-    expect Name(text) fails Flaw.reserved_word(word)
+    expect Name(text) fails NameError.reserved_word(word)
   }
 
   expect Name("{word}x x{word} {word}-rounders") succeeds

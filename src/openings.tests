@@ -1,12 +1,12 @@
 // The opening words that are skipped, and the doubtful ones that get text handed back. Each word
 // has its tests together, for statements, answers and the screen. main.tests tries them in sheets.
 import ./english { Opening, Verb, Wording, labeled, uncorrected }
-import ./feedback { reason_for }
+import ./feedback { explain_statement_error }
 import ./keyboard { add, escape, next }
 import ./logic { Statement, conclusions }
 import ./reader { check_reading, heard, pair_of, shown }
 import ./reading { Correction, read_answer }
-import ./supplied { Fault, read_first, read_sentence }
+import ./supplied { StatementError, read_first, read_sentence }
 import ./tutor { prose, screen_after, words_after }
 
 // "So" and "therefore".
@@ -24,8 +24,10 @@ test "an opening so or therefore marks a conclusion, whatever comes after it" {
     "none of A students are keen",
     "Socrates is a man",
   ] {
-    expect read_first("{opening} {rest}") fails Fault.marks_a_conclusion(marker)
-    expect pair_of("all cats are keen", "{opening} {rest}") fails Fault.marks_a_conclusion(marker)
+    expect read_first("{opening} {rest}") fails StatementError.marks_a_conclusion(marker)
+    expect pair_of("all cats are keen", "{opening} {rest}") fails StatementError.marks_a_conclusion(
+      marker
+    )
   }
 }
 
@@ -138,7 +140,7 @@ test "A by itself is a name, and is an article before any other word" {
 }
 
 fn objection_to(typed: Str, groups: Topic) -> Text? {
-  _ = read_answer(typed, groups) catch problem { return feedback.on_problem(problem, groups).text }
+  _ = read_answer(typed, groups) catch error { return feedback.on_answer_error(error, groups).text }
 
   none
 }
@@ -243,11 +245,11 @@ test "either name, in any wording, is kept whole unless its opening could qualif
     "{opening.words} voters {verb.words} {name}",
     "{opening.words} voters {verb.words} a {name}",
   ] {
-    sentence = read_sentence(typed) catch fault {
+    sentence = read_sentence(typed) catch error {
       if phrases[0].is_qualifier {
-        expect reason_for(fault).contains("“{phrases[0].text}”")
+        expect explain_statement_error(error).contains("“{phrases[0].text}”")
       } else {
-        expect opening.amount is :all_of and verb.is_negative and fault is :ambiguous(_, _)
+        expect opening.amount is :all_of and verb.is_negative and error is :ambiguous(_, _)
       }
 
       continue

@@ -6,7 +6,8 @@ import ./openings { Subject, name_in }
 import ./typing { as_if_typed, bare, words_of }
 import ./wording { Topic }
 
-pub type Problem =
+// Why an answer is handed back.
+pub type AnswerError =
   | not_a_statement
   | unknown_group(Text)
   // The name is one slip from each of these groups.
@@ -62,23 +63,23 @@ pub fn read_answer(typed: Str, topic: Topic) -> Reading {
     return Reading { answer: :nothing }
   }
 
-  clause = Clause.of(words) else fail Problem.not_a_statement
+  clause = Clause.of(words) else fail AnswerError.not_a_statement
   if openings.has_hyphenated_a(topic)
       and openings.answer_has_doubtful_a(name_words(clause.subject, topic), clause.predicate) {
-    fail Problem.doubtful_a
+    fail AnswerError.doubtful_a
   }
 
-  if clause.could_be_reply { fail Problem.not_a_statement }
+  if clause.could_be_reply { fail AnswerError.not_a_statement }
 
   var corrections = List<Correction>()
   subject = group_meant(subject_names(clause.subject), topic, edit corrections)
   predicate = group_meant([clause.predicate_name()], topic, edit corrections)
   if (subject, predicate) is not (:left, :right) | (:right, :left) {
-    fail Problem.not_the_outer_groups
+    fail AnswerError.not_the_outer_groups
   }
 
-  if clause.has_the_after_the_verb() { fail Problem.the_after_the_verb }
-  form = clause.form else fail Problem.ambiguous(subject, predicate)
+  if clause.has_the_after_the_verb() { fail AnswerError.the_after_the_verb }
+  form = clause.form else fail AnswerError.ambiguous(subject, predicate)
   Reading { answer: :conclusion(Statement(form, subject, predicate)), corrections }
 }
 
@@ -155,9 +156,9 @@ fn group_meant(choices: [Text], topic: Topic, edit corrections: List<Correction>
     Correction { typed, group }
   })
 
-  found = near.first() else fail unreadable(choices[0])
+  found = near.first() else fail no_group_error(choices[0])
   if near.size > 1 {
-    fail Problem.near_several(found.typed, near.map(each => each.group))
+    fail AnswerError.near_several(found.typed, near.map(each => each.group))
   }
 
   corrections.push(found)
@@ -175,6 +176,6 @@ fn group_called(choices: [Text], topic: Topic) -> Group? {
   none
 }
 
-fn unreadable(name: Str) -> Problem {
+fn no_group_error(name: Str) -> AnswerError {
   if name.is_empty() { :not_a_statement } else { :unknown_group(bare(name)) }
 }

@@ -33,8 +33,8 @@ pub fn Scene.new(app: App) -> Scene {
   }
 
   topic = app.puzzle().topic
-  if app.problem is some(problem) {
-    objection = feedback.on_problem(problem, topic)
+  if app.answer_error is some(error) {
+    objection = feedback.on_answer_error(error, topic)
     return Scene { picture: :marks, message: [objection], details: feedback.question(topic) }
   }
 

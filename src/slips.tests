@@ -6,7 +6,7 @@ import ./keyboard { add, down, escape, f1, next, previous, up }
 import ./logic { Group, Statement, conclusions }
 import ./names { Name }
 import ./reader { heard }
-import ./reading { Problem, read_answer }
+import ./reading { AnswerError, read_answer }
 import ./tutor { prose, rings_in, screen_after, words_after }
 import ./wording { Term }
 
@@ -111,7 +111,7 @@ test "an answer is never judged as about the opposite of a name in it" (wording:
         text =
           Wording { ..wording, subject, predicate }.text(labeled(typed, "believers", "priests"))
         for answer in [text, text.upper_ascii()] {
-          expect read_answer(answer, groups) fails Problem.unknown_group(typed.lower_ascii())
+          expect read_answer(answer, groups) fails AnswerError.unknown_group(typed.lower_ascii())
         }
       }
     }

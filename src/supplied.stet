@@ -2,7 +2,7 @@
 import ./clauses { Clause }
 import ./course { Puzzle, PuzzleNumber }
 import ./logic { Form, Group, Premises, Statement }
-import ./names { Flaw, Name }
+import ./names { NameError, Name }
 import ./openings { Subject }
 import ./reading
 import ./typing
@@ -12,11 +12,11 @@ import ./wording { Topic }
 pub data Sentence { form: Form, subject: Name, predicate: Name }
 
 // Why a statement is handed back.
-pub type Fault =
+pub type StatementError =
   | not_a_statement
   // It opens with this word, such as "therefore".
   | marks_a_conclusion(Text)
-  | bad_name(Flaw)
+  | bad_name(NameError)
   // The "A" of "A students" could be an article or part of the name.
   | doubtful_a
   | one_group(Name)
@@ -30,24 +30,24 @@ pub type Fault =
 pub fn read_sentence(typed: Str) -> Sentence {
   words = typing.words_of(typed)
   if openings.conclusion_marker(words) is some(marker) {
-    fail Fault.marks_a_conclusion(marker.word)
+    fail StatementError.marks_a_conclusion(marker.word)
   }
 
-  clause = Clause.of(words) else fail Fault.not_a_statement
+  clause = Clause.of(words) else fail StatementError.not_a_statement
   if openings.statement_has_doubtful_a(clause.subject.without_of, clause.predicate) {
-    fail Fault.doubtful_a
+    fail StatementError.doubtful_a
   }
 
-  if clause.could_be_reply { fail Fault.not_a_statement }
+  if clause.could_be_reply { fail StatementError.not_a_statement }
 
   subject = read_name(clause.subject_name())
   predicate = read_name(clause.predicate_name())
-  if clause.has_the_after_the_verb() { fail Fault.the_after_the_verb }
-  form = clause.form else fail Fault.ambiguous(subject, predicate)
+  if clause.has_the_after_the_verb() { fail StatementError.the_after_the_verb }
+  form = clause.form else fail StatementError.ambiguous(subject, predicate)
   Sentence { form, subject, predicate }
 }
 
-// Pasted characters change neither what's read nor the fault.
+// Pasted characters change neither what's read nor the error.
 pub proof fn pasted_statement_reads_as_typed(pasted: Str, typed: Str) {
   require typing.as_if_typed(pasted) == typing.as_if_typed(typed)
 
@@ -58,13 +58,13 @@ pub proof fn pasted_statement_reads_as_typed(pasted: Str, typed: Str) {
 // A second statement isn't tested like this, since it's handed back with all of the pair's groups.
 pub fn read_first(typed: Str) -> Sentence {
   first = read_sentence(typed)
-  if first.subject.key == first.predicate.key { fail Fault.one_group(first.subject) }
+  if first.subject.key == first.predicate.key { fail StatementError.one_group(first.subject) }
   first
 }
 
 fn read_name(text: Str) -> Name {
-  if text.is_empty() { fail Fault.not_a_statement }
-  Name(text) catch flaw { fail Fault.bad_name(flaw) }
+  if text.is_empty() { fail StatementError.not_a_statement }
+  Name(text) catch error { fail StatementError.bad_name(error) }
 }
 
 spec fn is_named(group: Group, name: Name, topic: Topic) -> Bool {
@@ -84,7 +84,7 @@ spec fn is_pair(first: Sentence, second: Sentence) -> Bool {
 }
 
 pub fn puzzle(number: PuzzleNumber, first: Sentence, second: Sentence) -> Puzzle {
-  claim (fails Fault.wrong_groups(_)) == not is_pair(first, second)
+  claim (fails StatementError.wrong_groups(_)) == not is_pair(first, second)
   claim if succeeds {
     says(result.premises.first, first, result.topic)
       and says(result.premises.second, second, result.topic)
@@ -101,7 +101,7 @@ pub fn puzzle(number: PuzzleNumber, first: Sentence, second: Sentence) -> Puzzle
   if groups.size != 3
       or second.subject.key == second.predicate.key
       or first.subject.key == first.predicate.key {
-    fail Fault.wrong_groups(groups)
+    fail StatementError.wrong_groups(groups)
   }
 
   (left, middle) = if second.mentions(first.subject) {
@@ -112,7 +112,7 @@ pub fn puzzle(number: PuzzleNumber, first: Sentence, second: Sentence) -> Puzzle
 
   right = if second.subject.key == middle.key { second.predicate } else { second.subject }
   topic = Topic { left: :label(left), middle: :label(middle), right: :label(right) }
-  if mix_up(topic) is some(fault) { fail fault }
+  if mix_up(topic) is some(error) { fail error }
   premises = Premises { first: first.placed(middle, :left), second: second.placed(middle, :right) }
   Puzzle { number, premises, topic }
 }
@@ -139,7 +139,7 @@ fn Sentence.placed(self, middle: Name, outer: Group) -> Statement {
   }
 }
 
-fn mix_up(topic: Topic) -> Fault? {
+fn mix_up(topic: Topic) -> StatementError? {
   for group in Group.all {
     name = topic.term(group).plural()
     heard = reading.subject_group(Subject(name.words().map(word => Text(word))), topic)

@@ -50,7 +50,7 @@ test "what's unclear in a conclusion is unclear in a statement" {
 }
 
 test "a statement is refused if either name is" {
-  (name, flaw): (Text, Flaw) = each(
+  (name, error): (Text, NameError) = each(
     ("x".repeat(41), :too_long),
     ("cats, dogs", :bad_character(',')),
     ("St. Bernards", :bad_character('.')),
@@ -58,7 +58,9 @@ test "a statement is refused if either name is" {
     ("the A team", :opens_with_article),
     ("but, some cats", :opens_with_qualifier("but")),
   )
-  expect read_first(each("all {name} are B", "all B are {name}")) fails Fault.bad_name(flaw)
+  expect read_first(each("all {name} are B", "all B are {name}")) fails StatementError.bad_name(
+    error
+  )
 }
 
 test "a second verb isn't taken for part of a name" {

@@ -3,7 +3,7 @@ import ./course { Puzzle }
 import ./keyboard { add, paste }
 import ./reader { pair_of }
 import ./reading { read_answer }
-import ./supplied { Fault, read_first }
+import ./supplied { StatementError, read_first }
 import ./tutor { prose, screen_after }
 
 test "a pasted no-break space counts as a space" {
@@ -52,15 +52,15 @@ table Piece | pasted: Str | typed: Str {
 type Pieces = List<Piece> where 1 <= it.size <= 4
 
 type Outcome =
-  | refused(Fault)
-  | unanswered(Puzzle, reading.Problem)
+  | refused(StatementError)
+  | unanswered(Puzzle, reading.AnswerError)
   | answered(Puzzle, reading.Reading)
 
 // Supplies two lines and answers with the third. Each has its own spelling of a name in place of *.
 fn outcome_of(lines: [Str], spellings: [Text]) -> Outcome {
   texts = List.filled_by(3, at => lines[at].replace("*", spellings[at]))
-  made = pair_of(texts[0], texts[1]) catch fault { return :refused(fault) }
-  read = read_answer(texts[2], made.topic) catch problem { return :unanswered(made, problem) }
+  made = pair_of(texts[0], texts[1]) catch error { return :refused(error) }
+  read = read_answer(texts[2], made.topic) catch error { return :unanswered(made, error) }
   :answered(made, read)
 }
 
@@ -90,6 +90,6 @@ test "other characters that look alike stay as they are" {
   }
 
   for dash in ['\u{2012}', '\u{2013}', '\u{2212}', '\u{ad}'] {
-    expect read_first("all non{dash}cats are B") fails Fault.bad_name(:bad_character(dash))
+    expect read_first("all non{dash}cats are B") fails StatementError.bad_name(:bad_character(dash))
   }
 }

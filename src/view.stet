@@ -44,7 +44,11 @@ pub fn show(edit app: App) {
     if app.is_help_open {
       ui.scroll("help", takes_focus: false, () => paragraphs(help.page))
     } else if app.entry is some(entry) {
-      ui.scroll("entry", takes_focus: false, () => paragraphs(feedback.on_entry(entry.fault)))
+      ui.scroll(
+        "entry",
+        takes_focus: false,
+        () => paragraphs(feedback.on_entry(entry.statement_error)),
+      )
     } else {
       ui.with_size((columns, rows) => body(app, columns, rows))
     }
