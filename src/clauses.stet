@@ -3,6 +3,17 @@ import ./logic { Form }
 import ./openings { Subject, name_in }
 import ./typing { bare, opens_with, without_leading }
 
+// What can be wrong with both an answer and a supplied statement.
+pub type ClauseError =
+  | not_a_statement
+  // The "A" of "A students" could be an article or part of a name.
+  | doubtful_a
+  // "All bakers are the tall people" can mean that the two groups are the same.
+  | the_after_the_verb
+  // "All bakers are not tall" can mean that none are, or only that some aren't. The names are as
+  // the tutor would say them.
+  | ambiguous(subject: Text, predicate: Text)
+
 type Quantifier = all_of | not_all_of | some_of | none_of
 
 // A statement that's been taken apart, before anything is made of its names. Each word is as it was

@@ -1,5 +1,6 @@
 // What the tutor says to the student.
 import unicode
+import ./clauses { ClauseError }
 import ./course { Puzzle }
 import ./judging { Counterexample, Verdict }
 import ./logic { Emptiness, Group, Region, Statement }
@@ -22,11 +23,6 @@ const forms: List<Paragraph> = [
   Paragraph("  no … are …      some … are not …"),
 ]
 
-const leave_out_the = "A “the” after the verb could mean the whole group. Say it without one."
-
-const use_a_hyphen =
-  "An opening “a” could be part of a name. Use a hyphen, as in “A-students”, or leave it out."
-
 pub fn question(topic: Topic) -> List<Paragraph> {
   asking = Paragraph("What follows about {outer_groups(topic)}? Type one of these:")
   [asking] + forms + [Paragraph("  nothing")]
@@ -34,7 +30,7 @@ pub fn question(topic: Topic) -> List<Paragraph> {
 
 pub fn on_answer_error(error: AnswerError, topic: Topic) -> Paragraph {
   message: Text = match error {
-    :not_a_statement => "I can't read that as a conclusion."
+    :bad_clause(cause) => explain_clause_error(cause, "a conclusion")
     :unknown_group(name) => no_group_called(name)
     :near_several(name, groups) => {
       choices = groups.map(group => "“{topic.term(group).plural()}”")
@@ -42,22 +38,12 @@ pub fn on_answer_error(error: AnswerError, topic: Topic) -> Paragraph {
     }
     :not_the_outer_groups =>
       "A conclusion connects {outer_groups(topic)}, and leaves {topic.middle.plural()} out."
-    :ambiguous(subject, predicate) =>
-      which_meaning(topic.term(subject).plural(), topic.term(predicate).after_are())
-    :the_after_the_verb => leave_out_the
-    :doubtful_a => use_a_hyphen
   }
 
   Paragraph(message, :caution)
 }
 
 fn no_group_called(name: Str) -> Text { "There's no group called “{name}” here." }
-
-fn which_meaning(subject: Str, predicate: Str) -> Text {
-  strong = phrase(:none_are, subject, predicate)
-  weak = phrase(:some_are_not, subject, predicate)
-  "That could mean “{strong}” or “{weak}”. Which is it?"
-}
 
 // What's said while a puzzle is being typed in.
 pub fn on_entry(error: StatementError?) -> List<Paragraph> {
@@ -76,19 +62,31 @@ pub fn on_entry(error: StatementError?) -> List<Paragraph> {
 
 pub fn explain_statement_error(error: StatementError) -> Text {
   match error {
-    :not_a_statement => "I can't read that as a statement with all, some or no."
+    :bad_clause(cause) => explain_clause_error(cause, "a statement with all, some or no")
     :marks_a_conclusion(marker) =>
       "An opening “{marker}” marks a conclusion, but a puzzle needs two statements that are given."
     :bad_name(cause) => explain_name_error(cause)
-    :doubtful_a => use_a_hyphen
     :one_group(name) => "A statement needs two groups, but both of these are {name.text}."
-    :the_after_the_verb => leave_out_the
-    :ambiguous(subject, predicate) => which_meaning(subject.text, predicate.text)
     :wrong_groups(groups) => {
       found = listed(groups.map(name => name.text))
       "I read {groups.size} groups: {found}. A pair needs three, with exactly one in both statements."
     }
     :mistakable(one, other) => "An answer couldn't tell “{one}” from “{other}”. Rename one of them."
+  }
+}
+
+// `wanted` is what the text should have been.
+fn explain_clause_error(error: ClauseError, wanted: Str) -> Text {
+  match error {
+    :not_a_statement => "I can't read that as {wanted}."
+    :doubtful_a =>
+      "An opening “a” could be part of a name. Use a hyphen, as in “A-students”, or leave it out."
+    :the_after_the_verb => "A “the” after the verb could mean the whole group. Say it without one."
+    :ambiguous(subject, predicate) => {
+      strong = phrase(:none_are, subject, predicate)
+      weak = phrase(:some_are_not, subject, predicate)
+      "That could mean “{strong}” or “{weak}”. Which is it?"
+    }
   }
 }
 

@@ -93,7 +93,7 @@ test "a text that's garbled in one place means the same as a statement and as an
       if typed.words().first() is some("so" | "therefore") {
         expect supplied.read_first(typed) fails :marks_a_conclusion(_)
       } else if typed.contains(" a {groups.term(conclusion.subject).plural()}") {
-        expect supplied.read_first(typed) fails :doubtful_a
+        expect supplied.read_first(typed) fails :bad_clause(:doubtful_a)
       } else {
         expect sentence is some(read) and is_same_statement(read, conclusion, groups)
       }

@@ -49,13 +49,13 @@ test "a no that stands by itself isn't read as part of the statement" {
     "no a baker is tall",
     "no the bakers aren't tall",
   )
-  expect heard(typed) fails :not_a_statement
+  expect heard(typed) fails :bad_clause(:not_a_statement)
 }
 
 test "nor is a not that stands by itself" {
   typed =
     each("Not, all bakers are tall", "so not,every baker is tall", "not , all bakers are tall")
-  expect heard(typed) fails :not_a_statement
+  expect heard(typed) fails :bad_clause(:not_a_statement)
   expect heard("not all, bakers are not, tall") == "some bakers are tall"
 }
 
@@ -81,8 +81,8 @@ test "an opening of is skipped before the verb, but not after it" {
 
 test "a the is skipped before the verb, but not after it" {
   expect heard("all the bakers are tall") == "all bakers are tall"
-  expect heard("all bakers are the tall people") fails :the_after_the_verb
-  expect heard("some tall people aren't the bakers") fails :the_after_the_verb
+  expect heard("all bakers are the tall people") fails :bad_clause(:the_after_the_verb)
+  expect heard("some tall people aren't the bakers") fails :bad_clause(:the_after_the_verb)
 }
 
 test "an answer that could say that two groups are the same is handed back" {
@@ -106,8 +106,8 @@ test "an a that opens a longer name is handed back, unless it's small and after 
     ("girls", "A, students"),
   ] {
     typed = "{opening} {subject} {verb} {predicate}"
-    expect read_first(typed) fails :doubtful_a
-    expect pair_of("all girls are keen", typed) fails :doubtful_a
+    expect read_first(typed) fails :bad_clause(:doubtful_a)
+    expect pair_of("all girls are keen", typed) fails :bad_clause(:doubtful_a)
   }
 }
 
@@ -136,7 +136,7 @@ test "A by itself is a name, and is an article before any other word" {
   expect read_answer(typed, groups) == uncorrected(Statement(:none_are, :left, :right))
   expect read_answer("every C is an A", groups) == uncorrected(Statement(:all_are, :right, :left))
   expect read_answer("every C is a person", groups) fails :unknown_group("person")
-  expect read_answer(each("no a C is A", "No, A are C"), groups) fails :not_a_statement
+  expect read_answer(each("no a C is A", "No, A are C"), groups) fails :bad_clause(:not_a_statement)
 }
 
 fn objection_to(typed: Str, groups: Topic) -> Text? {
@@ -249,7 +249,9 @@ test "either name, in any wording, is kept whole unless its opening could qualif
       if phrases[0].is_qualifier {
         expect explain_statement_error(error).contains("“{phrases[0].text}”")
       } else {
-        expect opening.amount is :all_of and verb.is_negative and error is :ambiguous(_, _)
+        expect opening.amount is :all_of
+          and verb.is_negative
+          and error is :bad_clause(:ambiguous(_, _))
       }
 
       continue

@@ -2,7 +2,7 @@
 import ./course { Puzzle }
 import ./english { Wording, bakers, uncorrected }
 import ./logic { Group }
-import ./reading { read_answer }
+import ./reading { AnswerError, read_answer }
 import ./supplied { read_first, read_sentence }
 import ./wording { Topic }
 
@@ -21,7 +21,8 @@ pub fn check_reading(typed: Str, meant: Wording, groups: Topic) {
   } else if subject == predicate or subject is :middle or predicate is :middle {
     expect read_answer(typed, groups) fails :not_the_outer_groups
   } else {
-    expect read_answer(typed, groups) fails :ambiguous(subject, predicate)
+    (one, other) = (groups.term(subject).plural(), groups.term(predicate).after_are())
+    expect read_answer(typed, groups) fails AnswerError.bad_clause(:ambiguous(one, other))
   }
 }
 

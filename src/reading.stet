@@ -1,5 +1,5 @@
 // Reads the answer that a student typed.
-import ./clauses { Clause }
+import ./clauses { Clause, ClauseError }
 import ./judging { Answer }
 import ./logic { Group, Statement }
 import ./openings { Subject, name_in }
@@ -8,18 +8,12 @@ import ./wording { Topic }
 
 // Why an answer is handed back.
 pub type AnswerError =
-  | not_a_statement
+  | bad_clause(ClauseError)
   | unknown_group(Text)
   // The name is one slip from each of these groups.
   | near_several(Text, List<Group>)
   // It mentions the middle group, or the same group twice.
   | not_the_outer_groups
-  // "All bakers are not tall" can mean that none are, or only that some aren't.
-  | ambiguous(subject: Group, predicate: Group)
-  // "All bakers are the tall people" can mean that the two groups are the same.
-  | the_after_the_verb
-  // The "A" of "A students" could be an article, or belong to a name such as "A-students".
-  | doubtful_a
 
 // A name, as it was typed, that was taken for this group's in spite of a slip.
 pub data Correction { typed: Text, group: Group }
@@ -63,13 +57,13 @@ pub fn read_answer(typed: Str, topic: Topic) -> Reading {
     return Reading { answer: :nothing }
   }
 
-  clause = Clause.of(words) else fail AnswerError.not_a_statement
+  clause = Clause.of(words) else fail AnswerError.bad_clause(:not_a_statement)
   if openings.has_hyphenated_a(topic)
       and openings.answer_has_doubtful_a(name_words(clause.subject, topic), clause.predicate) {
-    fail AnswerError.doubtful_a
+    fail AnswerError.bad_clause(:doubtful_a)
   }
 
-  if clause.could_be_reply { fail AnswerError.not_a_statement }
+  if clause.could_be_reply { fail AnswerError.bad_clause(:not_a_statement) }
 
   var corrections = List<Correction>()
   subject = group_meant(subject_names(clause.subject), topic, edit corrections)
@@ -78,8 +72,10 @@ pub fn read_answer(typed: Str, topic: Topic) -> Reading {
     fail AnswerError.not_the_outer_groups
   }
 
-  if clause.has_the_after_the_verb() { fail AnswerError.the_after_the_verb }
-  form = clause.form else fail AnswerError.ambiguous(subject, predicate)
+  if clause.has_the_after_the_verb() { fail AnswerError.bad_clause(:the_after_the_verb) }
+  form = clause.form else fail AnswerError.bad_clause(
+    :ambiguous(topic.term(subject).plural(), topic.term(predicate).after_are())
+  )
   Reading { answer: :conclusion(Statement(form, subject, predicate)), corrections }
 }
 
@@ -177,5 +173,5 @@ fn group_called(choices: [Text], topic: Topic) -> Group? {
 }
 
 fn no_group_error(name: Str) -> AnswerError {
-  if name.is_empty() { :not_a_statement } else { :unknown_group(bare(name)) }
+  if name.is_empty() { :bad_clause(:not_a_statement) } else { :unknown_group(bare(name)) }
 }

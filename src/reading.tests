@@ -34,8 +34,8 @@ test "every not counts" {
   expect heard("not all bakers are tall") == "some bakers are not tall"
   expect heard("not all bakers are not tall") == "some bakers are tall"
   expect heard("no bakers are not tall") == "all bakers are tall"
-  expect heard("all bakers are not tall") fails :ambiguous(:left, :right)
-  expect heard("not some bakers are tall") fails :not_a_statement
+  expect heard("all bakers are not tall") fails :bad_clause(:ambiguous("bakers", "tall"))
+  expect heard("not some bakers are tall") fails :bad_clause(:not_a_statement)
   expect heard("some bakers are not not tall") fails :unknown_group("not tall")
   expect heard("some not bakers are tall") fails :unknown_group("not bakers")
 }
@@ -43,8 +43,8 @@ test "every not counts" {
 test "words that could change the meaning are never skipped" {
   expect heard("some non-bakers are tall") fails :unknown_group("non-bakers")
   expect heard("some bakers are tall singers") fails :unknown_group("tall singers")
-  expect heard("only bakers are tall") fails :not_a_statement
-  expect heard("nothing tall is a baker") fails :not_a_statement
+  expect heard("only bakers are tall") fails :bad_clause(:not_a_statement)
+  expect heard("nothing tall is a baker") fails :bad_clause(:not_a_statement)
 }
 
 test "a conclusion has to connect the outer groups" {
@@ -54,7 +54,7 @@ test "a conclusion has to connect the outer groups" {
 
 test "half a statement is refused" {
   typed = each("", ".", "not", "all", "all bakers", "all are tall", "some bakers are not")
-  expect heard(typed) fails :not_a_statement
+  expect heard(typed) fails :bad_clause(:not_a_statement)
 }
 
 test "any text is either read or refused" (before: Text, after: Text) {

@@ -138,7 +138,7 @@ test "a word of the wording isn't taken for a slip in a name" {
   expect read_answer(
     each("all pets are", "some pets are not"),
     labeled("pets", "hot", "C"),
-  ) fails :not_a_statement
+  ) fails :bad_clause(:not_a_statement)
 }
 
 test "a slip of one letter is forgiven, with a remark" {

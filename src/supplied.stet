@@ -1,5 +1,5 @@
 // Makes a puzzle from two statements that a student or a teacher wrote.
-import ./clauses { Clause }
+import ./clauses { Clause, ClauseError }
 import ./course { Puzzle, PuzzleNumber }
 import ./logic { Form, Group, Premises, Statement }
 import ./names { NameError, Name }
@@ -13,15 +13,11 @@ pub data Sentence { form: Form, subject: Name, predicate: Name }
 
 // Why a statement is handed back.
 pub type StatementError =
-  | not_a_statement
+  | bad_clause(ClauseError)
   // It opens with this word, such as "therefore".
   | marks_a_conclusion(Text)
   | bad_name(NameError)
-  // The "A" of "A students" could be an article or part of the name.
-  | doubtful_a
   | one_group(Name)
-  | the_after_the_verb
-  | ambiguous(subject: Name, predicate: Name)
   // The pair needs three groups, with one in both statements. These are the ones that it has.
   | wrong_groups(List<Name>)
   // An answer about the first, such as "some of age are rich", would be read as about the second.
@@ -33,17 +29,17 @@ pub fn read_sentence(typed: Str) -> Sentence {
     fail StatementError.marks_a_conclusion(marker.word)
   }
 
-  clause = Clause.of(words) else fail StatementError.not_a_statement
+  clause = Clause.of(words) else fail StatementError.bad_clause(:not_a_statement)
   if openings.statement_has_doubtful_a(clause.subject.without_of, clause.predicate) {
-    fail StatementError.doubtful_a
+    fail StatementError.bad_clause(:doubtful_a)
   }
 
-  if clause.could_be_reply { fail StatementError.not_a_statement }
+  if clause.could_be_reply { fail StatementError.bad_clause(:not_a_statement) }
 
   subject = read_name(clause.subject_name())
   predicate = read_name(clause.predicate_name())
-  if clause.has_the_after_the_verb() { fail StatementError.the_after_the_verb }
-  form = clause.form else fail StatementError.ambiguous(subject, predicate)
+  if clause.has_the_after_the_verb() { fail StatementError.bad_clause(:the_after_the_verb) }
+  form = clause.form else fail StatementError.bad_clause(:ambiguous(subject.text, predicate.text))
   Sentence { form, subject, predicate }
 }
 
@@ -63,7 +59,7 @@ pub fn read_first(typed: Str) -> Sentence {
 }
 
 fn read_name(text: Str) -> Name {
-  if text.is_empty() { fail StatementError.not_a_statement }
+  if text.is_empty() { fail StatementError.bad_clause(:not_a_statement) }
   Name(text) catch error { fail StatementError.bad_name(error) }
 }
 

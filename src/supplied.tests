@@ -41,12 +41,9 @@ test "what's unclear in a conclusion is unclear in a statement" {
     "no an owl is a dog",
     "none the cats are dogs",
   )
-  expect read_first(typed) fails :not_a_statement
-  expect read_first("all cats are not dogs") fails :ambiguous(
-    Name { text: "cats", .. },
-    Name { text: "dogs", .. },
-  )
-  expect read_first("all cats are the pets") fails :the_after_the_verb
+  expect read_first(typed) fails :bad_clause(:not_a_statement)
+  expect read_first("all cats are not dogs") fails :bad_clause(:ambiguous("cats", "dogs"))
+  expect read_first("all cats are the pets") fails :bad_clause(:the_after_the_verb)
 }
 
 test "a statement is refused if either name is" {
@@ -130,7 +127,7 @@ test "any wording of any pair is read as it's meant, whatever its groups are cal
   if (one_meant, other_meant) is (some(first), some(second)) {
     expect pair_of(one, other) == Puzzle { number: 65, premises: Premises { first, second }, topic }
   } else {
-    expect pair_of(one, other) fails :ambiguous(_, _)
+    expect pair_of(one, other) fails :bad_clause(:ambiguous(_, _))
   }
 
   for conclusion in conclusions {
