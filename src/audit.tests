@@ -1,4 +1,5 @@
 // Checks a screen against the model, going only by the statements and the setting that it shows.
+// Whatever is added to a verdict or a legend gets its check here.
 import extra/tui { Frame }
 import ./course { Puzzle, built_in_count }
 import ./english { labeled }
@@ -152,6 +153,7 @@ fn check_marks(shown: Screen) {
 // What's highlighted is enough by itself to settle the conclusion.
 fn check_proof(shown: Screen, conclusion: Statement) {
   (dark, starred) = (shown.regions_with("▓"), shown.regions_with("★"))
+  expect starred.all(region => shown.label(region) == "★")
   for world in all_worlds {
     if starred.all(region => world.has(region)) and not meets(world, dark) {
       expect model.holds(conclusion, world)
@@ -275,7 +277,8 @@ fn check_cast(shown: Screen, edit words: Words, conclusion: Statement) {
     for group in Group.all {
       if not model.members(group).has(person) { words.pass("not ") }
       words.rest = words.rest.trim_prefix("a ").trim_prefix("an ").trim_prefix("in ")
-      expect shown.names.group(words.fill_in("* ")[0].trim_suffix(",")) == group
+      pattern = if group is :right { "* " } else { "*, " }
+      expect shown.names.group(words.fill_in(pattern)[0]) == group
     }
   }
 
@@ -298,7 +301,7 @@ fn check_witnesses(shown: Screen, remark: Str, statement: Statement, cast: [Regi
   (list, some(verb)) = remark.cut_last(' ') else panic("{remark} names nobody")
   spaced = list.replace(",", "").replace(" and ", " ")
   named = subjects.filter(person => spaced.words().has(shown.label(person)))
-  expect named.size == spaced.words().count()
+  expect not named.is_empty() and named.size == spaced.words().count()
   for person in named {
     expect model.members(statement.predicate).has(person) != verb.ends_with("n't")
   }

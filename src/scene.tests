@@ -1,11 +1,9 @@
-// These go through every answer to every puzzle under both settings, and compare what the student
-// is shown with the model.
-import ./course { BuiltInNumber, built_in_count }
+// Examples of what's shown for an answer, and the few things that can't be read back from a drawn
+// screen. To check that something which is shown is true, extend audit.tests.
+import ./course { built_in_count }
 import ./english { labeled }
 import ./keyboard { down, up }
 import ./logic { Emptiness, Region, conclusions }
-import ./model
-import ./rings { Look }
 import ./tutor { prose, screen_after, single_spaced }
 import ./wording { Topic }
 
@@ -22,99 +20,6 @@ fn answered(take app: App, typed: Str) -> App {
   app.draft = typed
   app.submit()
   app
-}
-
-fn regions_where(app: App, is_wanted: fn(Look) -> Bool) -> List<Region> {
-  shown = Scene(app).picture
-  Region.all.filter(region => is_wanted(shown.look(region, app.puzzle(), app.given())))
-}
-
-// Reads the cast off the rings, and checks it against the statements and the introductions.
-fn check_cast(app: App, conclusion: Statement) {
-  cast = regions_where(app, look => not look.label.is_empty())
-  expect model.is_allowed(app.given(), cast) and not model.holds(conclusion, cast)
-
-  var introduced = 0
-  for paragraph in Scene(app).said() {
-    [region] = regions_where(app, look => "{look.label}:" == paragraph.lead) else continue
-    introduced += 1
-    expect paragraph.text.split(',').map(part => not part.trim().starts_with("not "))
-      == logic.Group.all.map(group => model.members(group).has(region))
-  }
-
-  expect introduced == cast.size
-
-  checks = Scene(app).said().last_items(3)
-  for at, statement in [app.given().premises.first, app.given().premises.second, conclusion] {
-    expect (checks[at].lead == "True:") == model.holds(statement, cast)
-    check_reason(app, statement, checks[at].text, cast)
-  }
-}
-
-// Checks the part in parentheses of a line such as "all bakers are singers (Bo is)."
-fn check_reason(app: App, statement: Statement, line: Str, cast: [Region]) {
-  reason = line.strip_prefix(app.puzzle().topic.say(statement)) else panic("{line} is misquoted")
-  subjects = cast.filter(person => model.members(statement.subject).has(person))
-  named = regions_where(app, look => not look.label.is_empty() and reason.contains(look.label))
-  expect reason.contains("there are no") == subjects.is_empty()
-  expect named.is_empty() == subjects.is_empty()
-  for person in named {
-    expect subjects.has(person)
-    expect model.members(statement.predicate).has(person) == not reason.contains("n't")
-  }
-}
-
-test "before an answer, the shading and the dots are where they have to be" {
-  for app in every_start() {
-    allowed = model.allowed_worlds(app.given())
-    expect regions_where(app, look => look.fill == "░")
-      == Region.all.filter(region => not allowed.any(world => world.has(region)))
-    expect regions_where(app, look => look.label.contains("●"))
-      == Region.all.filter(region => allowed.all(world => world.has(region)))
-    expect regions_where(app, look => look.label.char_count() > 3).is_empty()
-
-    for letter in ["x", "y", "z", "v", "w"] {
-      marked = regions_where(app, look => look.label.contains(letter))
-      expect marked.is_empty() or allowed.all(world => world.any(person => marked.has(person)))
-    }
-  }
-}
-
-test "a conclusion gets a picture that proves it, or a cast that refutes it" {
-  for start in every_start() {
-    allowed = model.allowed_worlds(start.given())
-    for conclusion in conclusions {
-      app = answered(start, start.puzzle().topic.say(conclusion))
-      if not allowed.all(world => model.holds(conclusion, world)) {
-        expect Scene(app).said()[0].lead == "✗"
-        check_cast(app, conclusion)
-        continue
-      }
-
-      // What's highlighted has to be so, and is enough by itself to settle the conclusion.
-      expect Scene(app).said()[0].lead == "✓"
-      dark = regions_where(app, look => look.fill == "▓")
-      starred = regions_where(app, look => look.label == "★")
-      for world in model.every_world() {
-        if starred.all(region => world.has(region)) and not dark.any(region => world.has(region)) {
-          expect model.holds(conclusion, world)
-        } else {
-          expect not allowed.has(world)
-        }
-      }
-    }
-  }
-}
-
-test "when nothing follows, each of the eight worlds refutes its conclusion" {
-  for start in every_start() {
-    var app = answered(start, "nothing")
-    if Scene(app).picture is :proof(_) { continue }
-    for conclusion in conclusions {
-      check_cast(app, conclusion)
-      app.browse(:forward)
-    }
-  }
 }
 
 test "a valid conclusion is accepted, and a mistaken nothing is told what follows" {
@@ -168,6 +73,41 @@ test "the setting adds marks of its own" {
   expect not screen_after("", 8).contains("●")
   expect screen_after("\t", 8).contains(" xy? ")
   expect prose(screen_after("\t", 8)).contains("● Occupied, since there must be clowns.")
+}
+
+// A longer label could be drawn partly in the next region, where the audit wouldn't count it.
+test "a region's marks take at most three characters" {
+  for app in every_start() {
+    shown = Scene(app).picture
+    for region in Region.all {
+      expect shown.look(region, app.puzzle(), app.given()).label.char_count() <= 3
+    }
+  }
+}
+
+// The audit runs a screen's words together and goes by their stems, so it sees neither of these.
+test "a verdict's signs and names lead their paragraphs, and its statements are quoted exactly" {
+  for start in every_start() {
+    var browsing = answered(start, "nothing")
+    for conclusion in conclusions {
+      check_paragraphs(answered(start, start.puzzle().topic.say(conclusion)), conclusion)
+      check_paragraphs(browsing, conclusion)
+      browsing.browse(:forward)
+    }
+  }
+}
+
+fn check_paragraphs(app: App, conclusion: Statement) {
+  (scene, puzzle) = (Scene(app), app.puzzle())
+  expect scene.message[0].lead == if app.is_solved() { "✓" } else { "✗" }
+
+  :cast(cast) = scene.picture else return
+  introductions = List.filled_by(cast.size, at => "{puzzle.character(at)}:")
+  expect scene.details.map(paragraph => paragraph.lead).join("|")
+    == "|{introductions.join("|")}||True:|True:|False:"
+  for at, statement in [puzzle.premises.first, puzzle.premises.second, conclusion] {
+    expect scene.details.last_items(3)[at].text.starts_with("{puzzle.topic.say(statement)} (")
+  }
 }
 
 // Each of these could be taken for a word of the tutor's, for a character or for a mark.
