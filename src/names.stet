@@ -31,7 +31,7 @@ pub fn Name.new(text: Str) -> Name {
 }
 
 // A name may have any number of closing words, so its spellings can't all be listed. These are the
-// nearest ones to `typed`, which has been folded.
+// nearest ones to `typed`, which has been folded. They include it exactly when it has the same key.
 pub fn Name.spellings_near(self, typed: Str) -> List<Text> {
   key_size = @key.words().count()
   closing_words.map(closing => {

@@ -34,24 +34,22 @@ pub fn Term.after_is(self) -> Text {
   }
 }
 
-pub fn Term.is_called(self, name: Str) -> Bool {
-  name == @plural() or match self {
-    :noun(word) => name == word
-    :adjective(word) => name == word or name == "{word} person"
-    :label(label) => names.key_of(name) == label.key
-  }
-}
-
-// Whether `name` is one slip from something that the group is called. A missing name never is,
-// even if the group's has only one letter.
-pub fn Term.is_nearly_called(self, name: Str) -> Bool {
-  spellings: List<Text> = match self {
+// The ways to write the group's name in an answer. A label has too many to list, so it gives those
+// that are nearest to `name`. Here and below, that has to be folded and single-spaced.
+fn Term.spellings_near(self, name: Str) -> List<Text> {
+  match self {
     :noun(word) => [@plural(), word]
     :adjective(word) => [@plural(), word, "{word} person"]
     :label(label) => label.spellings_near(name)
   }
+}
 
-  not name.is_empty() and spellings.any(spelling => is_one_slip(name, spelling))
+pub fn Term.is_called(self, name: Str) -> Bool { @spellings_near(name).has(name) }
+
+// Whether `name` is one slip from something that the group is called. A missing name never is,
+// even if the group's has only one letter.
+pub fn Term.is_nearly_called(self, name: Str) -> Bool {
+  not name.is_empty() and @spellings_near(name).any(spelling => is_one_slip(name, spelling))
 }
 
 // The names of a puzzle's groups.

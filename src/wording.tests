@@ -23,3 +23,19 @@ test "a supplied name is never made singular or plural" {
   expect labels.describe(:left_right, Group.all) == ["in mammals", "not in fish", "in Whale"]
   expect labels.say(Statement(:some_are_not, :right, :middle)) == "some Whale are not fish"
 }
+
+test "a supplied group is called by just the names that have its key" {
+  var texts: List<Text> = [""]
+  for _ in 0..3 {
+    texts = [""] + texts.flat_map(
+      text => "tall old people person".words().map(word => Text("{text} {word}".trim()))
+    )
+  }
+
+  for given in texts[1..] {
+    for typed in texts {
+      expect Term.label(Name(capitalized(given))).is_called(typed)
+        == (names.key_of(typed) == names.key_of(given))
+    }
+  }
+}
