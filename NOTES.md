@@ -17,11 +17,11 @@
 
 ### Verdicts
 - Groups may be empty at the start.
-- A conclusion is one of eight statements: all, no, some or some-not, in either direction. "Some" is right whenever it follows, even if "all" does too. "Nothing" is right when none of the eight follows, even where someone has to be in neither outer group.
+- A conclusion is one of eight statements: all, no, some or some-not, in either direction. "Some" is right whenever it follows, even if "all" does too. "Nothing" is right, without remark, when none of the eight follows, even where someone has to be in neither outer group.
 - A mistaken "nothing" is shown the strongest conclusion that follows, with its proof. No cast could refute it.
 - A puzzle counts as solved while its latest answer is right under the current setting, however many tries that took.
 - When the other setting would reverse a verdict, the tutor says so.
-- A cast has one to three people, and leaves a group empty only if no other cast would do.
+- A cast has one to three people, and leaves a group empty only if no other cast would do. With supplied names, it reads "Ada: in mammals, not in fish, in whales".
 
 ### Reading my words
 - A conclusion that mentions the middle group, or one group twice, is handed back and not judged.

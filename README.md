@@ -1,6 +1,15 @@
 # Three Rings of Reasoning
 
-A logic tutor for the terminal. It gives you two statements, and you type what follows. You get either a diagram that proves it, or a tiny world that refutes it.
+This is a logic tutor for the terminal, for students who are learning what follows from two statements. It shows you a pair, and you type a conclusion. You get either a diagram that proves it, or a tiny world that refutes it.
+
+## Your first puzzle
+
+Build the tutor and start it:
+
+    stet build
+    tmp/main
+
+The first puzzle says that all bakers are singers, and that some singers are tall. Type `some bakers are tall`, and press Enter. That doesn't follow, so the tutor invents a cast of people who make both statements true and your conclusion false:
 
 ```text
  Groups MAY be empty       Three Rings of Reasoning       Puzzle 1/64, 0 solved
@@ -29,18 +38,11 @@ A logic tutor for the terminal. It gives you two statements, and you type what f
 f1 help  tab empty groups  ctrl+n next  ctrl+p previous  ctrl+o new  ctrl+q quit
 ```
 
-## Running it
+Now type `nothing` and press Enter, since nothing follows here. Press Enter again for the next puzzle, and answer `all pirates are brave` to see a proof. Ctrl-Q quits without asking, and nothing is saved.
 
-    stet build                           # writes tmp/main
-    tmp/main
-    tmp/main --puzzle 6 --never-empty
-    tmp/main --sheet week3.txt --puzzle 2
+## Answering
 
-It's best in a terminal of at least 80 by 24, with a font that has Braille characters. The least usable size is 38 columns by 12 rows, with scrolling, and long names need more rows. A narrow window, even of that size, can cut off the score. A smaller window isn't refused, but it has no rings below 38 columns, cuts the setting short below 24, and may have no row for the verdict.
-
-There are 64 built-in puzzles, one for each possible pair of statements. Nothing is saved between runs, and Ctrl-Q quits without asking.
-
-Type a conclusion about the two outer groups, and press Enter:
+There are 64 built-in puzzles, one for each possible pair of statements. A conclusion connects the two outer groups, which are those that are mentioned only once. These are the five kinds of answer:
 
     all bakers are tall
     no tall people are bakers
@@ -48,9 +50,15 @@ Type a conclusion about the two outer groups, and press Enter:
     some bakers are not tall
     nothing
 
-Everyday wordings work too, such as `not every baker is tall`. But `all bakers are not tall` has two meanings, so you're asked which.
+Everyday wordings work too, such as `not every baker is tall`, and you may open with "so" or "therefore". Anything unclear is handed back for you to correct. For example, `all bakers are not tall` has two meanings, so you're asked which.
 
-Each of an answer's two names may have one slip: a letter added, dropped or changed, or two neighbouring letters swapped. An accented letter is one letter, and digits, spaces, hyphens and apostrophes aren't letters. An "a" that's added or dropped at the start of a word isn't a slip. After a slip, the verdict comes with a remark, such as `I read “pirats” as “pirates”.`, which stays until you enter something else or leave the puzzle. If a name is one slip from two groups, you're asked which. All other words have to be spelled right, and so do the statements that you supply.
+Each name may have one slip: a letter added, dropped or changed, or two neighbouring letters swapped. The verdict then comes with a remark, such as `I read “pirats” as “pirates”.` If a name is one slip from two groups, the tutor names them and asks which. All other words have to be spelled right.
+
+In the rings, `░` must be empty, `●` must be occupied, and someone is in at least one of the regions marked `x?`. The parts that prove a conclusion become `▓` and `★`.
+
+The top left corner shows the setting for whether groups may be empty, which can change what follows. This starts at a puzzle where it does:
+
+    tmp/main --puzzle 6 --never-empty
 
 | Key | What it does |
 |-|-|
@@ -64,90 +72,65 @@ Each of an answer's two names may have one slip: a letter added, dropped or chan
 | F1, or ? on an empty line | Shows the help |
 | Ctrl-Q | Quits |
 
-In the rings, `░` must be empty, `●` must be occupied, and someone is in at least one of the regions marked `x?`. The parts that prove a conclusion become `▓` and `★`.
+Use a terminal of at least 80 by 24 if you can, with a font that has Braille characters. The least usable size is 38 by 12, where you have to scroll, the score can be cut off, and long names need more rows. A smaller window isn't refused, but it has no rings below 38 columns, cuts the setting short below 24, and may have no row for the verdict.
 
 ## Your own puzzles
 
-Press Ctrl-O, and type two statements, each ended by Enter. The puzzle is added after the last, and opened. Ctrl-N and Ctrl-P give up and turn as usual. Statements are worded like conclusions, and a pair needs three groups, with exactly one in both statements. Anything else is handed back with the reason. That includes a statement that opens with "so" or "therefore", which marks a conclusion. An answer may open with either.
+Press Ctrl-O, and type two statements, each ended by Enter. They're worded like conclusions, but they can't open with "so" or "therefore", and no slip is forgiven. A pair needs three groups, with exactly one in both statements. The puzzle is added after the last, and opened. Turning to another puzzle before that gives it up.
 
-A worksheet is a UTF-8 file of up to 1 MB, whose puzzles take the place of the 64. Each line has two statements, parted by a full stop or semicolon. Blank lines, and those beginning with #, are skipped.
+A worksheet's puzzles take the place of the 64. This writes one, and opens its second puzzle:
 
-    # Week 3
+    echo '# Week 3
     All men are mortal. All Greeks are men.
-    Some poets are rich; no rich people are sad
+    Some poets are rich; no rich people are sad' > tmp/week3.txt
+    tmp/main --sheet tmp/week3.txt --puzzle 2
 
-If any line is bad, the tutor gives each bad line's number and reason, and exits with 1. It also does for a file that's unreadable, too large or without puzzles. It never writes to the file.
+A worksheet is a UTF-8 file of up to 1 MB, which the tutor never changes. Each line has two statements, parted by a full stop or semicolon. Blank lines, and those beginning with #, are skipped. If any lines are bad, the tutor gives their numbers and reasons, and exits with 1. It also refuses a file that's unreadable, too large or without puzzles.
 
-Names have these limits:
+## Limits on names
+
+**What a name may be**
 
 - A name has 1 to 40 characters: letters, accented ones included, digits, spaces, hyphens and apostrophes. It can't contain the words all, every, some, no, none, not, is or are.
-- A name can't open with the word "but", "except", "save", "and" or "one", or with "other than". So "None but members are voters" and "No one is perfect" are handed back, asking for a plain all, no or some statement. Those words are allowed later in a name, and in a longer or hyphenated word, as in "poor but honest", "butlers" and "one-eyed cats".
-- An opening that isn't listed here is read as part of the name. So "None besides members are voters" is about a group called "besides members".
-- In a supplied statement, an "a" that opens a longer name is skipped only when it's a small letter and comes after the verb, as in "every whale is a mammal". Otherwise the statement is handed back, so use a hyphen: "A-students", and not "A students". "A" by itself is a name.
-- If any of a puzzle's groups has a name beginning "A-" or "a-", an answer is handed back when the word "a", capital or small, opens a longer name, even after the verb. Use a hyphen, or leave it out. On other puzzles, an answer's opening "a" is skipped.
+- A name can't open with "but", "except", "save", "and", "one" or "other than". So "None but members are voters" is handed back, asking for a plain all, no or some statement. "Poor but honest" and "butlers" are allowed.
+- An opening that isn't listed here, such as "besides", is read as part of the name. So "None besides members are voters" is about a group called "besides members".
+- Only a space starts a new word. So "all-rounders", "one-eyed cats" and "people who don't smoke" are names.
+- A long name is shortened on its ring, or replaced by a number with a key. Statements and explanations give it whole.
+
+**Words that are skipped**
+
 - An opening "an" is skipped, and so is "the" before the verb. A second article, as in "all the A team", is handed back.
 - A supplied name's opening "of" is skipped before the verb, so "all of noble birth are rich" is about "noble birth". Write "people of noble birth".
-- Two names are the same group when they differ only in the capitals A to Z, extra spaces, the kind of apostrophe, or a closing "people" or "person" after another word. A group is shown as it was first typed.
-- In any statement or answer, the hyphens U+2010 and U+2011 count as the keyboard's, and the ligatures U+FB00 to U+FB06 as their plain letters: ff, fi, fl, ffi, ffl, st and st. That goes for a name's length and for slips too. They're shown plainly, with no remark. Other characters that look alike stay as they are.
-- Singulars and plurals are never guessed. "Mammal" and "mammals" are two groups, "every whale is a mammal" is shown as "All whale are mammal", and a cast reads "Ada: in mammals, not in fish, in whales". In an answer, "whale" for "whales" is just a dropped letter, and "mouse" for "mice" is handed back.
-- Names are only labels. The tutor doesn't know that "non-smokers" excludes "smokers".
-- A name that differs from a group's only by having or lacking an "a", capital or small, at the start of one of its words isn't one slip from it. So "atheists" isn't taken for "theists", nor "ctors" for "actors". Every other slip is forgiven, even if it makes another word, as "rave" does for "brave".
-- Only a space starts a new word. So "all-rounders" is a name, and "non-atheists" is still one slip from "non-theists".
+- "A" by itself is a name. In a supplied statement, an "a" that opens a longer name is skipped only if it's a small letter after the verb. Otherwise the statement is handed back, so write "A-students", and not "A students".
+- In an answer, that "a" is skipped, unless one of the puzzle's names begins with "A-" or "a-". Then the answer is handed back, even for a small "a" after the verb.
 
-A long name is shortened on its ring, or replaced by a number with a key. Statements and explanations give it whole.
+**Telling names apart**
+
+- Two names are the same group when they differ only in the capitals A to Z, extra spaces, the kind of apostrophe, or a closing "people" or "person" after another word. "Black birds" and "blackbirds" are two groups. A group is shown as it was first typed.
+- The pasted hyphens U+2010 and U+2011, and the ligatures U+FB00 to U+FB06, are read, counted and shown as plain hyphens and letters, with no remark. Other characters that look alike are different.
+- Names are only labels. The tutor doesn't know that "non-smokers" excludes "smokers", or that "mammal" and "mammals" go together, so "every whale is a mammal" is shown as "All whale are mammal". In an answer, "whale" for "whales" is a slip, and "mouse" for "mice" is handed back.
+- For a slip, an accented letter is one letter, and digits, spaces, hyphens and apostrophes aren't letters. A slip may make another word, as "rave" does for "brave".
+- Adding or dropping an "a" at the start of a word is never a slip, so "atheists" isn't taken for "theists". But a hyphen doesn't start a word, so "non-atheists" is still one slip from "non-theists".
 
 ## What's proved
 
-These rules hold for built-in and supplied puzzles, under both settings, and for worlds with any number of people. A world is allowed if it fits both statements and the setting. src/meaning.stet defines what "true" and "follows" mean.
+`stet prove` proves these rules for built-in and supplied puzzles, under both settings, and for worlds with any number of people. A world is allowed if it fits both statements and the setting.
 
-The proofs leave out two jobs, which are only tested:
+- A conclusion is judged right exactly when it's true in every allowed world. "Nothing" is judged right exactly when no conclusion follows, and otherwise the one that's offered does follow.
+- Every cast is an allowed world in which the conclusion is false.
+- In every allowed world, a shaded region is empty, and each mark has someone in one of its regions. What a proof picks out in the rings is true, and is enough for the conclusion.
+- The verdict and its cast or proof are for the current puzzle, its latest answer and the current setting.
+- An answer is stored just as it was read. Only entering an answer that can be read changes one, and only switching the setting changes that.
+- Once a name has been found in your answer, it's corrected exactly when it's no group's spelling and is one slip from just one group. The verdict is as if you'd spelled it right, and has a remark until you enter something else or leave the puzzle.
+- A puzzle of your own says what its statements were read as saying, with one ring for each group. Adding it, or giving up, leaves the other puzzles as they were.
+- Two texts that are the same once their pasted characters have been made plain are read the same, or handed back for the same reason.
 
-- **Reading your words:** that clear text is accepted and read as you meant it, which words are doubtful, which names are the same group or could be mixed up, and what counts as a right spelling or as one slip.
-- **The keys and the screen:** that each key does its job, and that everything is worded correctly, drawn in the right place and in view.
-
-**Verdicts**
-
-- A conclusion is judged right exactly when it's true in every allowed world.
-- Every cast makes both statements true and the conclusion false. If groups are never empty, it has someone in each group.
-- "Nothing" is judged right exactly when no conclusion about the outer groups follows. Otherwise the one that's offered does follow.
-- The verdict is for the current puzzle, its latest answer and the current setting, and the cast or proof that comes with it bears it out. The score, and the hint that the other setting would reverse a verdict, are only tested.
-
-**Rings**
-
-- In every allowed world, a shaded region is empty, and each mark has someone in at least one of its regions. Both come from the current statements and setting. That no shading or mark is missing is only tested.
-- What a proof picks out in the rings is true in every allowed world, and is enough by itself for the conclusion.
-- The statements that a proof gives as reasons for shading are the puzzle's own, and are enough to empty the shaded regions in question. That it explains the right regions is only tested.
-
-**Answers and slips**
-
-- An answer is stored just as it was read, and only for the current puzzle. A conclusion is accepted only if it connects the outer groups.
-- Text that can't be read stays for you to correct, and changes no answer. Entering an empty answer never leaves an objection up.
-- Turning to another puzzle or switching the setting changes no answer. Answering or turning never changes the setting.
-- Once a name has been found in your answer, it's never corrected if it's spelled right. Otherwise it's taken for a group exactly when it's one slip from that group and from no other.
-- When you enter an answer, its verdict comes with a remark for each corrected name, and is the same as if you'd spelled those names right. Switching the setting or browsing the worlds keeps the remarks. They end when you leave the puzzle or enter another answer, even one that's handed back, so the verdict can later be shown without them.
-
-**Your own puzzles**
-
-- A puzzle says what its two statements were read as saying, with the same groups in the same places, and one ring for each group. A pair is refused for having the wrong groups exactly when it doesn't have three, with just one in both statements.
-- A statement that you type is kept as it was read, or else stays to be corrected and adds nothing. A pair that's accepted is added after the last puzzle, and opened with no answer.
-- Adding a puzzle, or giving up, leaves the other puzzles, your answers and the setting as they were.
-
-**Pasted text**
-
-- Two statements, or two answers, that are the same once their pasted characters have been made plain are read the same, or handed back for the same reason. That each hyphen and ligature is made plain correctly is only tested.
+The proofs don't rule out a crash. That the rings have a proof for each valid conclusion is checked whenever one is shown.
 
 ## What's only tested
 
-- **The screen.** Every answer to every built-in puzzle is drawn under both settings, with the rings beside the words at 80 by 24 and below them at 38 by 50. So is every answer to a typed-in puzzle of each shape, at 80 by 24. The tests read the statements, the setting, the rings and the words back from the frame, and compare them with a separate search of all 256 ways to fill the regions. The shading and marks have to describe exactly the allowed worlds, the reasons in a legend or a proof have to come from the statements or the setting and be enough, and all that's said of a cast has to be true. Other sizes are sampled.
-- **Your words.** Generated wordings have to be read as they're meant. When words are added, dropped, changed or swapped, the result has to be refused unless it's still in a phrasebook of clear answers, once the slips that were reported are put right. Arbitrary text is only tested not to cause a crash.
-- **Your slips.** What counts as one slip is compared with a separate list of all possible slips, for every text of up to four characters from a small alphabet. Every conclusion to every built-in puzzle is entered with a slip in each name, under both settings, and its screen and score are checked as above at 80 by 24. Long names have an example, and the widest can need PgDn to reach a remark.
-- **Your names.** Generated pairs, with awkward names, have to be read as they're meant, and a garbled text has to mean the same as a statement and as an answer, except that a statement's names are never corrected and its doubtful "a", "so" or "therefore" is handed back. A garbled statement that's accepted has to keep each word in a name, apart from the words of its form, "of" and articles. With four sets of awkward names, every shape gets the built-in puzzle's verdicts. At 80 by 24, generated long names have to be matched to their rings.
-- **Doubtful words and pasted text.** In generated wordings, a supplied name has to be handed back if it opens with "but" or the like, and kept whole otherwise. An answer has to be handed back if it leaves the hyphen out of "A-students", or adds or drops a word's opening "a". Generated names with pasted hyphens and ligatures have to get the same puzzle, reading or refusal as plain ones.
-- **Worksheets.** Generated sheets have to give all of their puzzles in order, or just their bad lines. The built program is run on the largest.
-- **The lesson.** Generated runs of keys, which also misspell names, add puzzles and give them up, are compared with a plain record of the answers, for the screen and the score.
-- That the valid syllogisms are the textbooks' 15, or 24 if groups are never empty.
-- That the setting stays visible, on generated sizes and keys, and that the reply to an answer comes into view on a small screen. Help, scrolling, the least usable size, the options and the order of the puzzles have examples.
+`stet test --scripts` checks the rest with examples and generated cases.
 
-## What's checked as it runs
-
-That the rings have a proof for a valid conclusion is checked each time that one is shown, and tested for every puzzle. The claims are about calls that return, so they don't rule out a crash.
+- Reading your words is only tested. That covers whether clear text is accepted and read as you meant it, which words are doubtful, which names are the same, what counts as a spelling or a slip, how pasted characters are made plain, and how worksheets are read.
+- The screen is only tested, including that no shading or mark is missing. Every answer to every shape of puzzle is drawn at 80 by 24 under both settings, read back, and compared with a separate search of all the possible worlds. Other sizes of window are sampled, and so is the rule that the setting stays in view. The widest names can need PgDn to reach a remark.
+- The keys, the score and the hint about the other setting are only tested. Generated runs of keys are compared with a plain record of the answers.
