@@ -118,11 +118,11 @@ A worksheet is a UTF-8 file of up to 1 MB, which the tutor never changes. Each l
 
 - A conclusion is judged right exactly when it's true in every allowed world. "Nothing" is judged right exactly when no conclusion follows, and otherwise the one that's offered does follow.
 - Every cast is an allowed world in which the conclusion is false.
-- In every allowed world, a shaded region is empty, and each mark has someone in one of its regions. What a proof picks out in the rings is true, and is enough for the conclusion.
+- In every allowed world, a shaded region is empty, and each mark has someone in one of its regions. What a proof picks out in the rings is true, and is enough for the conclusion. Its reasons for shading are the puzzle's own statements.
 - The verdict and its cast or proof are for the current puzzle, its latest answer and the current setting.
-- An answer is stored just as it was read. Only entering an answer that can be read changes one, and only switching the setting changes that.
+- An answer is stored just as it was read. It changes only when you enter another for that puzzle that can be read. The setting changes only when you switch it.
 - Once a name has been found in your answer, it's corrected exactly when it's no group's spelling and is one slip from just one group. The verdict is as if you'd spelled it right, and has a remark until you enter something else or leave the puzzle.
-- A puzzle of your own says what its statements were read as saying, with one ring for each group. Adding it, or giving up, leaves the other puzzles as they were.
+- A puzzle of your own says what its statements were read as saying, with one ring for each group. A pair is told that it has the wrong groups exactly when it doesn't have three, with just one in both statements. Adding a puzzle, or giving up, leaves the other puzzles as they were.
 - Two texts that are the same once their pasted characters have been made plain are read the same, or handed back for the same reason.
 
 The proofs don't rule out a crash. That the rings have a proof for each valid conclusion is checked whenever one is shown.
